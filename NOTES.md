@@ -1,0 +1,26 @@
+# Notes
+
+## Open questions
+SPEC.md is a brief, so these were decided here. Where in doubt, the choice reports a gap rather than hiding one.
+
+1. **What do the two servers speak?** SPEC.md names no product, so the program has a small JSON API of its own. A real server will need an adapter, or a change to the two modules that call it.
+2. **Which failures are applicable?** One on the chosen hardware, against the edition's wording or any wording back to the oldest approved one. A failure that doesn't record its hardware or its wording is taken to match. It needn't come from a linked procedure. A failure against other wording, or on other hardware, is set aside.
+3. **What clears a failure?** Only a strictly later pass of the same procedure, which has to count. A pass against approved older wording will do. The requirement's other procedures don't have to be run again.
+4. **What does an approval cover?** All runs of one requirement at one older revision, for one later revision. Approvals don't chain: 1 to 2 and 2 to 3 don't make 1 to 3.
+5. **Does one procedure's pass satisfy a requirement that links several?** No. Each needs a pass, and that goes for a parent's own procedures too.
+6. **Which tests "support no requirement"?** The procedures on the test server that no requirement of this edition links. A linked procedure that has no usable pass is a gap instead.
+
+## Rules that must always hold
+1. Every requirement in the edition has exactly one row.
+2. A parent is satisfied only when all of its children are.
+3. A pass against older wording doesn't count without a recorded approval.
+4. A pass on other hardware never counts.
+5. A later applicable failure overrides a pass.
+6. A requirement that nobody has tested is never shown as satisfied, and each one that isn't satisfied has a gap that says why.
+7. If I get a report, it's made from all of the servers' records. A server that's down, or sends part of a list, never looks like "no failures".
+
+## Other rules
+- A pass and a failure that finished at the same instant count as a failure.
+- A pass that's dated after the report doesn't count, since it could hide every real failure until that date. A failure that's dated after the report does.
+- A pass against newer wording than the edition's never counts, even with an approval.
+- Ids, including those of hardware configurations, are compared exactly, so `cfg-b` isn't `CFG-B`.
