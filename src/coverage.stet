@@ -1,0 +1,60 @@
+// Decides whether a run covered the wording and the hardware that are being certified.
+import ./promises
+import ./records { Approval, Dossier, Revision, Run, Target }
+
+// Why a pass doesn't count. The nearest misses come first.
+pub type Objection =
+  | future_date
+  | older_wording
+  | newer_wording
+  | unrecorded_wording
+  | unrecorded_hardware
+  | other_hardware
+
+// Returns the approval that lets tests of this older revision stand for the edition's wording.
+pub fn approval_for(dossier: Dossier, tested: Revision) -> Approval? {
+  current = dossier.requirement.revision
+  if tested >= current { return none }
+  dossier.approvals.first_where(approval => {
+    approval.from_revision == tested and approval.to_revision == current
+  })
+}
+
+// Returns why this run wouldn't count as a pass, or none if it would.
+pub fn objection(dossier: Dossier, run: Run, target: Target) -> Objection? {
+  hardware = run.hardware else return :unrecorded_hardware
+  if hardware != target.hardware { return :other_hardware }
+
+  current = dossier.requirement.revision
+  tested = run.revision else return :unrecorded_wording
+  if tested > current { return :newer_wording }
+  if tested < current and approval_for(dossier, tested) is none { return :older_wording }
+
+  if run.finished_at > target.now { :future_date } else { none }
+}
+
+pub fn is_valid_pass(dossier: Dossier, run: Run, target: Target) -> Bool {
+  claim result == promises.is_valid_pass(dossier, run, target)
+
+  run.outcome is :passed and objection(dossier, run, target) is none
+}
+
+// Doubt counts against the requirement, so this accepts more runs than `objection` does.
+pub fn is_applicable_failure(dossier: Dossier, run: Run, target: Target) -> Bool {
+  claim result == promises.is_applicable_failure(dossier, run, target)
+
+  // A failure is never ignored if the same run would have been accepted as a pass.
+  claim if run.outcome is :failed and objection(dossier, run, target) is none { result }
+
+  if run.outcome is not :failed { return false }
+  if run.hardware is some(hardware) and hardware != target.hardware { return false }
+
+  current = dossier.requirement.revision
+  tested = run.revision else return true
+  if tested >= current { return tested == current }
+
+  // Wording that's newer than an approved one is at least as relevant, and needs no approval.
+  dossier.approvals.any(approval => {
+    approval.to_revision == current and approval.from_revision <= tested
+  })
+}

@@ -1,0 +1,50 @@
+// The records that the two servers keep.
+import json { Json }
+
+// Ids are compared exactly, so one with a stray space is refused rather than left to match nothing.
+pub type Id = Text where not it.is_empty() and it == it.trim(), "can't be blank or padded"
+
+// The number of a requirement's wording, which rises each time that it's reworded.
+pub type Revision = Int where it >= 0
+
+// The lists have no defaults, because a parent whose children were left out would need less proof.
+pub data Requirement is Json {
+  id: Id,
+  revision: Revision,
+  text: Text,
+  children: List<Id>,
+  procedures: List<Id>,
+}
+
+// Someone's decision that tests of a requirement's older wording stand for a later one.
+pub data Approval is Json {
+  id: Id,
+  requirement: Id,
+  from_revision: Revision,
+  to_revision: Revision,
+  approved_by: Id,
+}
+
+pub data Procedure is Json { id: Id, title: Text }
+
+// A voided run was aborted or struck out, and shows nothing either way.
+pub type Outcome = passed | failed | voided
+
+// What one run of a procedure found about one requirement.
+pub data Run is Json {
+  id: Id,
+  procedure: Id,
+  requirement: Id,
+  revision: Revision?,  // none if nobody recorded it
+  hardware: Id?,        // none if nobody recorded it
+  outcome: Outcome,
+  finished_at: Moment,
+}
+
+// A requirement, and all that's on record about it.
+pub data Dossier { requirement: Requirement, approvals: List<Approval>, runs: List<Run> }
+  where approvals.all(approval => approval.requirement == requirement.id),
+    runs.all(run => run.requirement == requirement.id)
+
+// The hardware configuration that's being certified, and the time of the report.
+pub data Target { hardware: Id, now: Moment }

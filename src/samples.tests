@@ -1,0 +1,34 @@
+// Records for the tests. Unless a test says otherwise, they're about revision 3 on hardware CFG-B.
+import ./records { Approval, Dossier, Id, Outcome, Requirement, Revision, Run, Target }
+
+pub fn day(number: u16) -> Moment { Moment.epoch() + 24h * Int(number) }
+
+pub fn target() -> Target { Target { hardware: "CFG-B", now: day(100) } }
+
+pub fn requirement(id: Id, children: List<Id> = [], procedures: List<Id> = []) -> Requirement {
+  Requirement { id, revision: 3, text: "{id} shall hold.", children, procedures }
+}
+
+pub fn approval(from_revision: Revision, to_revision: Revision) -> Approval {
+  Approval { id: "AP-1", requirement: "R1", from_revision, to_revision, approved_by: "Ines Roy" }
+}
+
+pub fn run(
+  outcome: Outcome,
+  on_day: u16,
+  procedure: Id = "P1",
+  revision: Revision? = 3,
+  hardware: Id? = "CFG-B",
+  of: Id = "R1",
+) -> Run {
+  id = "{outcome.name}-{on_day}"
+  Run { id, procedure, requirement: of, revision, hardware, outcome, finished_at: day(on_day) }
+}
+
+pub fn dossier(
+  runs: List<Run> = [],
+  approvals: List<Approval> = [],
+  procedures: List<Id> = ["P1"],
+) -> Dossier {
+  Dossier { requirement: requirement("R1", procedures: procedures), approvals, runs }
+}
