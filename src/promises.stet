@@ -1,5 +1,5 @@
 // The rules in NOTES.md, as terms for claims. They share no code with what they judge.
-import ./records { Dossier, Run, Target }
+import ./records { Dossier, Id, Run, Target }
 
 pub spec fn is_approved(dossier: Dossier, revision: Int) -> Bool {
   any approval in dossier.approvals {
@@ -31,4 +31,56 @@ pub spec fn is_applicable_failure(dossier: Dossier, run: Run, target: Target) ->
   run.outcome is :failed
     and (run.hardware is none or run.hardware == target.hardware)
     and is_in_range
+}
+
+pub spec fn has_valid_pass(dossier: Dossier, procedure: Id, target: Target) -> Bool {
+  any run in dossier.runs {
+    run.procedure == procedure and is_valid_pass(dossier, run, target)
+  }
+}
+
+pub spec fn is_overridden(dossier: Dossier, pass: Run, target: Target) -> Bool {
+  any failure in dossier.runs {
+    failure.procedure == pass.procedure
+      and is_applicable_failure(dossier, failure, target)
+      and failure.finished_at >= pass.finished_at
+  }
+}
+
+// Whether the procedure has an applicable failure that no strictly later valid pass has cleared.
+pub spec fn has_open_failure(dossier: Dossier, procedure: Id, target: Target) -> Bool {
+  any failure in dossier.runs {
+    failure.procedure == procedure
+      and is_applicable_failure(dossier, failure, target)
+      and not any retest in dossier.runs {
+        retest.procedure == procedure
+          and is_valid_pass(dossier, retest, target)
+          and retest.finished_at > failure.finished_at
+      }
+  }
+}
+
+pub spec fn is_passing(dossier: Dossier, procedure: Id, catalog: Set<Id>, target: Target) -> Bool {
+  catalog.has(procedure)
+    and has_valid_pass(dossier, procedure, target)
+    and not has_open_failure(dossier, procedure, target)
+}
+
+// Whether this run may be cited for the requirement: it's on record, it's linked, it counts, and no
+// failure has overridden it.
+pub spec fn is_evidence(dossier: Dossier, pass: Run, target: Target) -> Bool {
+  dossier.runs.has(pass)
+    and dossier.requirement.procedures.has(pass.procedure)
+    and is_valid_pass(dossier, pass, target)
+    and not is_overridden(dossier, pass, target)
+}
+
+// All that a requirement needs in order to be satisfied, apart from what its children need.
+pub spec fn is_verified(dossier: Dossier, catalog: Set<Id>, target: Target) -> Bool {
+  requirement = dossier.requirement
+  (requirement.procedures.size > 0 or requirement.children.size > 0)
+    and every procedure in requirement.procedures {
+      is_passing(dossier, procedure, catalog, target)
+    }
+    and every run in dossier.runs { not has_open_failure(dossier, run.procedure, target) }
 }

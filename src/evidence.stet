@@ -1,0 +1,121 @@
+// Weighs the runs of one requirement, and says what they show and what's lacking.
+import ./coverage { Objection }
+import ./promises
+import ./records { Approval, Dossier, Id, Run, Target }
+
+// A pass that stands, with the approval that it needs if it was against older wording.
+pub data Evidence { pass: Run, approval: Approval? }
+
+// A reason why a requirement isn't satisfied.
+pub type Gap =
+  | no_test
+  | unknown_procedure(Id)
+  | no_pass(procedure: Id)
+  | rejected_pass(Run, Objection)
+  | failure(Run)
+
+pub data Assessment { evidence: List<Evidence>, gaps: List<Gap> }
+
+// What the runs of one procedure come to.
+type Standing = passed(Run) | failed(Run) | unproven
+
+fn standing(dossier: Dossier, procedure: Id, target: Target) -> Standing {
+  claim (result is :failed(_)) == promises.has_open_failure(dossier, procedure, target)
+  claim if result is :unproven { not promises.has_valid_pass(dossier, procedure, target) }
+  claim if result is :passed(pass) {
+    dossier.runs.has(pass)
+      and pass.procedure == procedure
+      and promises.is_valid_pass(dossier, pass, target)
+      and not promises.is_overridden(dossier, pass, target)
+  }
+
+  last_pass = dossier.runs
+    .filter(run => run.procedure == procedure and coverage.is_valid_pass(dossier, run, target))
+    .max_by(run => run.finished_at)
+  last_failure = dossier.runs
+    .filter(run => {
+      run.procedure == procedure and coverage.is_applicable_failure(dossier, run, target)
+    })
+    .max_by(run => run.finished_at)
+
+  match (last_pass, last_failure) {
+    (some(pass), some(failure)) if pass.finished_at > failure.finished_at => :passed(pass)
+    (_, some(failure)) => :failed(failure)
+    (some(pass), none) => :passed(pass)
+    (none, none) => :unproven
+  }
+}
+
+// Explains an unproven procedure by the pass that came nearest to counting, and then the latest.
+fn nearest_miss(dossier: Dossier, procedure: Id, target: Target) -> Gap {
+  rejected = dossier.runs.filter_map(run => {
+    if run.procedure != procedure or run.outcome is not :passed { return none }
+    (run, try coverage.objection(dossier, run, target))
+  })
+
+  (pass, objection) =
+    rejected.max_by(((run, why)) => (-Int(why), run.finished_at)) else return :no_pass(procedure)
+  :rejected_pass(pass, objection)
+}
+
+fn evidence_from(dossier: Dossier, pass: Run) -> Evidence {
+  tested = pass.revision else panic("a valid pass records its wording")
+  Evidence { pass, approval: coverage.approval_for(dossier, tested) }
+}
+
+fn assess_linked(dossier: Dossier, catalog: Set<Id>, target: Target) -> Assessment {
+  claim result.gaps.is_empty() == every procedure in dossier.requirement.procedures {
+    promises.is_passing(dossier, procedure, catalog, target)
+  }
+
+  claim every shown in result.evidence { promises.is_evidence(dossier, shown.pass, target) }
+
+  linked = Set.of(dossier.requirement.procedures)
+  var evidence = List<Evidence>(), gaps = List<Gap>()
+  for procedure in linked {
+    invariant gaps.is_empty() == every done in linked {
+      _rest.has(done) or promises.is_passing(dossier, done, catalog, target)
+    }
+
+    if not catalog.has(procedure) {
+      gaps.push(:unknown_procedure(procedure))
+      continue
+    }
+
+    match standing(dossier, procedure, target) {
+      :passed(pass) => evidence.push(evidence_from(dossier, pass))
+      :failed(failure) => gaps.push(:failure(failure))
+      :unproven => gaps.push(nearest_miss(dossier, procedure, target))
+    }
+  }
+
+  Assessment { evidence, gaps }
+}
+
+// A procedure that isn't linked can't satisfy the requirement, but it can show that it fails.
+fn unlinked_failures(dossier: Dossier, target: Target) -> List<Gap> {
+  claim result.is_empty() == every run in dossier.runs {
+    dossier.requirement.procedures.has(run.procedure)
+      or not promises.has_open_failure(dossier, run.procedure, target)
+  }
+
+  Set.of(dossier.runs.map(run => run.procedure)).keys().filter_map(procedure => {
+    if dossier.requirement.procedures.has(procedure) { return none }
+    :failed(failure) = standing(dossier, procedure, target) else return none
+    Gap.failure(failure)
+  })
+}
+
+// `catalog` has the id of each procedure on the test server.
+pub fn assess(dossier: Dossier, catalog: Set<Id>, target: Target) -> Assessment {
+  claim result.gaps.is_empty() == promises.is_verified(dossier, catalog, target)
+  claim every shown in result.evidence { promises.is_evidence(dossier, shown.pass, target) }
+
+  var assessment = assess_linked(dossier, catalog, target)
+  assessment.gaps += unlinked_failures(dossier, target)
+  if dossier.requirement.procedures.is_empty() and dossier.requirement.children.is_empty() {
+    assessment.gaps.push(:no_test)
+  }
+
+  assessment
+}

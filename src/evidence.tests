@@ -1,0 +1,72 @@
+import ./samples { approval, dossier, run, target }
+
+fn assessed(subject: Dossier) -> Assessment {
+  catalog: List<Id> = ["P1", "P2"]
+  assess(subject, Set.of(catalog), target())
+}
+
+fn gaps_in(subject: Dossier) -> List<Gap> { assessed(subject).gaps }
+
+test "the latest valid pass is the evidence, in whatever order the runs come" {
+  runs: List<Run> = [run(:passed, 2), run(:passed, 5), run(:passed, 9, hardware: "CFG-A")]
+  expect assessed(dossier(each(runs, runs.reversed())))
+    == Assessment { evidence: [Evidence { pass: run(:passed, 5), approval: none }], gaps: [] }
+}
+
+test "a pass against older wording needs an approval, which is cited" {
+  pass = run(:passed, 1, revision: 2)
+  expect gaps_in(dossier([pass])) == [:rejected_pass(pass, :older_wording)]
+  expect assessed(dossier([pass], [approval(2, 3)]))
+    == Assessment { evidence: [Evidence { pass, approval: approval(2, 3) }], gaps: [] }
+}
+
+test "a failure overrides an earlier or simultaneous pass, even an approved one" {
+  pass = run(:passed, 5, revision: each(2, 3))
+  failure = run(:failed, each(5, 6), revision: each(2, 3))
+  expect assessed(dossier([failure, pass], [approval(2, 3)]))
+    == Assessment { evidence: [], gaps: [:failure(failure)] }
+}
+
+test "a failure on other hardware, or a voided run, overrides nothing" {
+  expect gaps_in(dossier([run(:passed, 1), run(:failed, 2, hardware: "CFG-A"), run(:voided, 3)]))
+    .is_empty()
+}
+
+test "a failure is cleared only by a valid pass of the same procedure" {
+  failure = run(:failed, 2)
+  expect gaps_in(dossier([failure, run(:passed, 3)])).is_empty()
+
+  retest = each(
+    run(:passed, 3, procedure: "P2"),
+    run(:passed, 3, revision: 2),
+    run(:passed, 3, hardware: "CFG-A"),
+    run(:passed, 60_000),
+    run(:voided, 3),
+  )
+  expect gaps_in(dossier([run(:passed, 1), failure, retest])) == [:failure(failure)]
+}
+
+test "each linked procedure needs a pass, and counts once" {
+  assessment = assessed(dossier([run(:passed, 1)], procedures: ["P1", "P2", "P1", "P2"]))
+  expect assessment.evidence.size == 1 and assessment.gaps == [:no_pass("P2")]
+}
+
+test "a procedure that isn't linked can fail a requirement, but can't satisfy it" {
+  failure = run(:failed, 2, procedure: "P2")
+  retest = run(:passed, 3, procedure: "P2")
+  expect gaps_in(dossier([run(:passed, 1), failure])) == [:failure(failure)]
+  expect gaps_in(dossier([run(:passed, 1), failure, retest])).is_empty()
+  expect gaps_in(dossier([retest])) == [:no_pass("P1")]
+}
+
+test "a requirement with no test, or a link to nothing, has a gap" {
+  expect gaps_in(dossier([run(:passed, 1)], procedures: [])) == [:no_test]
+  expect gaps_in(dossier([run(:passed, 1, procedure: "P9")], procedures: ["P9"]))
+    == [:unknown_procedure("P9")]
+}
+
+test "a gap cites the pass that came nearest to counting" {
+  nearest = run(:passed, 2, revision: 2)
+  runs: List<Run> = [run(:passed, 1, revision: 2), nearest, run(:passed, 3, hardware: "CFG-A")]
+  expect gaps_in(dossier(runs)) == [:rejected_pass(nearest, :older_wording)]
+}
