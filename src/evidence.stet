@@ -13,6 +13,9 @@ pub type Gap =
   | no_pass(procedure: Id)
   | rejected_pass(Run, Objection)
   | failure(Run)
+  | missing_child(Id)
+  | unsatisfied_child(Id)
+  | circular
 
 pub data Assessment { evidence: List<Evidence>, gaps: List<Gap> }
 

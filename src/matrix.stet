@@ -1,0 +1,153 @@
+// Puts the evidence and the breakdown together, in one row for each requirement.
+import ./breakdown
+import ./evidence { Evidence, Gap }
+import ./promises
+import ./records { Dossier, Id, Procedure, Requirement, Target }
+
+pub data Row { requirement: Requirement, evidence: List<Evidence>, gaps: List<Gap> }
+
+// There's no separate status, so an unsatisfied requirement always has a gap that says why.
+pub fn Row.is_satisfied(self) -> Bool { @gaps.is_empty() }
+
+spec fn are_children_listed(dossiers: [Dossier], parent: Requirement) -> Bool {
+  every child in parent.children {
+    any dossier in dossiers { dossier.requirement.id == child }
+  }
+}
+
+spec fn are_children_satisfied(rows: [Row], parent: Requirement) -> Bool {
+  every row in rows {
+    if parent.children.has(row.requirement.id) { row.gaps.is_empty() }
+  }
+}
+
+fn child_gaps(parent: Requirement, gap_of: fn(Id) -> Gap?) -> List<Gap> {
+  claim result.is_empty() == every child in parent.children { gap_of(child) is none }
+
+  Set.of(parent.children).keys().filter_map(gap_of)
+}
+
+// Gives each parent a gap for each of its children that isn't satisfied.
+fn rolled_up(rows: [Row]) -> List<Row> {
+  claim result.size == rows.size
+  claim every i, row in result {
+    row.requirement == rows[i].requirement and row.evidence == rows[i].evidence
+  }
+
+  claim every i, row in result {
+    row.is_satisfied()
+      == (rows[i].is_satisfied() and are_children_satisfied(result, row.requirement))
+  }
+
+  unsatisfied = breakdown.with_ancestors(
+    rows.map(row => row.requirement),
+    rows.filter(row => not row.is_satisfied()).map(row => row.requirement.id),
+  )
+
+  rolled = rows.map(row => {
+    inherited = child_gaps(row.requirement, child => {
+      if unsatisfied.has(child) { :unsatisfied_child(child) } else { none }
+    })
+
+    Row { ..row, gaps: row.gaps + inherited }
+  })
+
+  // The set has exactly the ids of the rows that end up with a gap.
+  prove every i, row in rolled {
+    row.gaps.is_empty()
+      == (rows[i].gaps.is_empty()
+        and every child in rows[i].requirement.children { not unsatisfied.has(child) })
+  }
+
+  prove every row in rolled { row.gaps.is_empty() or unsatisfied.has(row.requirement.id) }
+  prove every id in unsatisfied {
+    any i in 0..rows.size {
+      rows[i].requirement.id == id and not rolled[i].gaps.is_empty()
+    }
+  }
+
+  rolled
+}
+
+// Returns the rows as they would be if every child in the edition were satisfied.
+fn own_rows(dossiers: [Dossier], catalog: Set<Id>, circular: Set<Id>, target: Target) -> List<Row> {
+  claim result.size == dossiers.size
+  claim every i, row in result { row.requirement == dossiers[i].requirement }
+  claim every i, row in result {
+    every shown in row.evidence { promises.is_evidence(dossiers[i], shown.pass, target) }
+  }
+
+  claim every i, row in result {
+    row.is_satisfied()
+      == (promises.is_verified(dossiers[i], catalog, target)
+        and are_children_listed(dossiers, row.requirement)
+        and not circular.has(row.requirement.id))
+  }
+
+  listed = Set.of(dossiers.map(dossier => dossier.requirement.id))
+  dossiers.map(dossier => {
+    requirement = dossier.requirement
+    assessment = evidence.assess(dossier, catalog, target)
+    var gaps = assessment.gaps + child_gaps(requirement, child => {
+      if listed.has(child) { none } else { :missing_child(child) }
+    })
+
+    // Requirements on a circle would otherwise satisfy each other, with no test at all.
+    if circular.has(requirement.id) { gaps.push(:circular) }
+    Row { requirement, evidence: assessment.evidence, gaps }
+  })
+}
+
+// `catalog` has the id of each procedure on the test server.
+pub fn rows(dossiers: [Dossier], catalog: Set<Id>, target: Target) -> List<Row> {
+  // Every requirement has exactly one row, in the edition's order.
+  claim result.size == dossiers.size
+  claim every i, row in result { row.requirement == dossiers[i].requirement }
+
+  // A row cites only passes that count and haven't been overridden.
+  claim every i, row in result {
+    every shown in row.evidence { promises.is_evidence(dossiers[i], shown.pass, target) }
+  }
+
+  // A row is satisfied exactly when its own tests and all of its children are.
+  claim every i, row in result {
+    row.is_satisfied()
+      == (promises.is_verified(dossiers[i], catalog, target)
+        and are_children_listed(dossiers, row.requirement)
+        and are_children_satisfied(result, row.requirement)
+        and not breakdown.circular(dossiers.map(each => each.requirement)).has(row.requirement.id))
+  }
+
+  // The harm: a requirement is signed off though it last failed, on this hardware and this wording.
+  claim every i, row in result {
+    every failure in dossiers[i].runs {
+      if row.is_satisfied()
+          and failure.outcome is :failed
+          and failure.hardware == target.hardware
+          and failure.revision == row.requirement.revision {
+        any retest in dossiers[i].runs {
+          retest.outcome is :passed
+            and retest.hardware == target.hardware
+            and failure.finished_at < retest.finished_at <= target.now
+        }
+      }
+    }
+  }
+
+  // The harm: a smallest requirement is signed off though it never passed on this hardware.
+  claim every i, row in result {
+    if row.is_satisfied() and row.requirement.children.is_empty() {
+      any run in dossiers[i].runs { run.outcome is :passed and run.hardware == target.hardware }
+    }
+  }
+
+  // A verified requirement with no children has a first procedure, whose pass is the one needed.
+  prove every dossier in dossiers {
+    if promises.is_verified(dossier, catalog, target) and dossier.requirement.children.is_empty() {
+      promises.has_valid_pass(dossier, dossier.requirement.procedures[0], target)
+    }
+  }
+
+  circular = breakdown.circular(dossiers.map(dossier => dossier.requirement))
+  rolled_up(own_rows(dossiers, catalog, circular, target))
+}

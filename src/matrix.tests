@@ -1,0 +1,45 @@
+import ./records { Run }
+import ./samples { requirement, run, target }
+
+fn parent(id: Id, children: List<Id>) -> Dossier {
+  Dossier { requirement: requirement(id, children), approvals: [], runs: [] }
+}
+
+fn tested(id: Id, outcome: records.Outcome, children: List<Id> = []) -> Dossier {
+  runs: List<Run> = [run(outcome, 1, of: id)]
+  Dossier { requirement: requirement(id, children, ["P1"]), approvals: [], runs }
+}
+
+fn gaps_of(dossiers: [Dossier]) -> List<List<Gap>> {
+  catalog: List<Id> = ["P1"]
+  rows(dossiers, Set.of(catalog), target()).map(row => row.gaps)
+}
+
+test "a parent needs no test of its own if its children are satisfied" {
+  expect gaps_of([parent("top", ["a", "b"]), tested("a", :passed), tested("b", :passed)])
+    == [[], [], []]
+}
+
+test "a gap reaches every ancestor, even one whose own test passed" {
+  gaps = gaps_of([
+    tested("top", :passed, ["middle", "good"]),
+    tested("bad", :voided),
+    parent("middle", ["good", "bad", "bad"]),
+    tested("good", :passed),
+  ])
+
+  expect gaps == [[:unsatisfied_child("middle")], [:no_pass("P1")], [:unsatisfied_child("bad")], []]
+}
+
+test "satisfied children don't excuse a parent's own test" {
+  expect gaps_of([tested("top", :voided, ["a"]), tested("a", :passed)]) == [[:no_pass("P1")], []]
+}
+
+test "a child that isn't in the edition is a gap, and gets no row" {
+  expect gaps_of([parent("top", ["absent"])]) == [[:missing_child("absent")]]
+}
+
+test "requirements can't satisfy each other in a circle" {
+  expect gaps_of([parent("a", ["b"]), parent("b", ["a"])])
+    == [[:circular, :unsatisfied_child("b")], [:circular, :unsatisfied_child("a")]]
+}
