@@ -1,0 +1,57 @@
+// What the two servers have in common: JSON over HTTP, and lists that come a page at a time.
+import json { Json }
+import web
+import ./records { Id }
+
+// Every call only reads, so one that fails can simply be made again.
+pub fn client(url: Url, take auth: web.Auth?) -> web.Client {
+  retry = web.Retry { statuses: [429, 500, 502, 503, 504] }
+  web.Client { site: web.site(url), auth, timeout: 30s, retry }
+}
+
+// The reading is strict, so that a record with two outcomes is refused and not taken for either.
+pub fn get<T: Json + Owned>(api: web.Client, path: Url) -> T {
+  response = api.request(path, web.Request { decompress: true })
+  json.decode_strict<T>(response.body, ignores_unknown_names: true)
+}
+
+// `total` is the size of the whole list.
+pub data Page<T> { total: Size, items: List<T> }
+
+pub Page<T: Json> is Json
+
+pub type BrokenList = changed | wrong_size(total: Size, received: Size) | repeated(Id)
+
+pub BrokenList is Shown {
+  fn text(self) -> LogLine {
+    match self {
+      :changed => "the list changed while it was being read"
+      :wrong_size(total, received) => "the server counts {total}, but sent {received}"
+      :repeated(id) => "{id} is listed twice"
+    }
+  }
+}
+
+// Returns a whole list or fails, since a record that went missing could be a failed run.
+// `page_at` is given the number of items to skip.
+pub fn whole_list<T: Owned, E>(id_of: fn(T) -> Id, page_at: fn(Int) -> Page<T> fails E) -> List<T> {
+  claim if succeeds { result.all_distinct(id_of) }
+
+  Page { total, items: first_items } = take page_at(0)
+  var items = first_items
+  while items.size < total {
+    page = page_at(items.size)
+    if page.total != total { fail BrokenList.changed }
+    if page.items.is_empty() { break }
+    items.append(take page.items)
+  }
+
+  if items.size != total { fail BrokenList.wrong_size(total, items.size) }
+
+  var seen = Set<Id>()
+  for item in items {
+    if not seen.add(id_of(item)) { fail BrokenList.repeated(id_of(item)) }
+  }
+
+  items
+}

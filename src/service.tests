@@ -1,0 +1,55 @@
+import ./records { Run }
+
+fn page(total: Size, take items: List<Id>) -> Page<Id> { Page { total, items } }
+
+// Reads a list from a server that sends these pages in turn, whatever it's asked for.
+fn list_from(pages: [Page<Id>]) -> List<Id> {
+  var calls = 0
+  whole_list<Id>(
+    id => id,
+    _ => {
+      calls += 1
+      pages[calls - 1]
+    },
+  )
+}
+
+test "a list is read whole, whatever the size of its pages" {
+  ids = List<Id>.filled_by(each(0..7), i => "R{i}")
+  page_size = each(1, 2, 3, 100)
+  expect whole_list<Id>(id => id, at => page(ids.size, copy ids[at..].first_items(page_size)))
+    == ids
+}
+
+test "a list that's short, long, changing or repeated is refused" {
+  expect list_from([page(3, ["a", "b"]), page(3, [])]) fails :wrong_size(3, 2)
+  expect list_from([page(0, ["a"])]) fails :wrong_size(0, 1)
+  expect list_from([page(2, ["a"]), page(3, ["b"])]) fails :changed
+  expect list_from([page(2, ["a"]), page(2, ["a"])]) fails :repeated("a")
+}
+
+const sample_run = `
+  {"id":"T1","procedure":"P1","requirement":"R1","revision":3,"hardware":"CFG-B",
+  "outcome":"failed","finished_at":"2027-01-05T10:00:00+01:00","operator":"Sam"}
+  `
+
+fn run_from(take replies: List<web.SendResult>) -> Run {
+  with Http = web.FakeHttp { replies } { get<Run>(client("https://tests.example", none), "/run") }
+}
+
+test "a call is tried again, and fields that we don't know are skipped" {
+  run = run_from([web.reply(503), web.reply(200, sample_run)])
+  expect run.outcome is :failed and "{run.finished_at}" == "2027-01-05T09:00:00.000Z"
+}
+
+test "a record that could be misread is refused" {
+  (good, bad) = each(
+    (`"failed"`, `"failed","outcome":"passed"`),
+    (`"failed"`, `"FAIL"`),
+    (`"CFG-B"`, `"CFG-B "`),
+    (`"CFG-B"`, `""`),
+    (`:3`, `:-3`),
+    ("+01:00", ""),
+  )
+  expect run_from([web.reply(200, sample_run.replace(good, bad))]) fails json.Error { .. }
+}
