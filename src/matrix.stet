@@ -151,3 +151,16 @@ pub fn rows(dossiers: [Dossier], catalog: Set<Id>, target: Target) -> List<Row> 
   circular = breakdown.circular(dossiers.map(dossier => dossier.requirement))
   rolled_up(own_rows(dossiers, catalog, circular, target))
 }
+
+// Returns the tests that support no requirement, in the test server's order.
+pub fn unlinked(dossiers: [Dossier], procedures: [Procedure]) -> List<Procedure> {
+  claim every procedure in result { procedures.has(procedure) }
+  claim every procedure in procedures {
+    result.has(procedure)
+      == every dossier in dossiers { not dossier.requirement.procedures.has(procedure.id) }
+  }
+
+  var linked = Set<Id>()
+  for dossier in dossiers { linked.extend(dossier.requirement.procedures) }
+  procedures.filter(procedure => not linked.has(procedure.id))
+}

@@ -43,3 +43,9 @@ test "requirements can't satisfy each other in a circle" {
   expect gaps_of([parent("a", ["b"]), parent("b", ["a"])])
     == [[:circular, :unsatisfied_child("b")], [:circular, :unsatisfied_child("a")]]
 }
+
+test "a procedure is unlinked unless a requirement links it, whatever its runs came to" {
+  spare = Procedure { id: "P2", title: "Salt fog" }
+  procedures = [Procedure { id: "P1", title: "Bench test" }, spare]
+  expect unlinked([parent("top", ["a"]), tested("a", :voided)], procedures) == [spare]
+}

@@ -1,0 +1,93 @@
+// Words the report's three tables, whatever format they're saved in.
+import time
+import ./coverage { Objection }
+import ./evidence { Evidence, Gap }
+import ./matrix { Row }
+import ./records { Procedure, Run }
+
+// `name` is for a file or a link, and `title` is for people.
+pub data Table { name: Text, title: Text, columns: List<Text>, rows: List<List<Text>> }
+
+pub fn timestamp(moment: Moment) -> Text { "{time.Timestamp.of(moment)}" }
+
+// Says what a run covered.
+fn citation(run: Run) -> Text {
+  wording = if run.revision is some(number) { "revision {number}" } else { "unrecorded wording" }
+  hardware = run.hardware else "unrecorded hardware"
+  "run {run.id} of {run.procedure} {run.outcome.name} at {timestamp(run.finished_at)}"
+    + " against {wording} on {hardware}"
+}
+
+fn evidence_line(shown: Evidence) -> Text {
+  approval = shown.approval else return citation(shown.pass)
+  "{citation(shown.pass)}, approved by {approval.approved_by} in {approval.id}"
+}
+
+pub fn evidence_table(rows: [Row]) -> Table {
+  claim result.rows.size == rows.size
+  claim every i, cells in result.rows {
+    cells[0] == rows[i].requirement.id and (cells[1] == "satisfied") == rows[i].is_satisfied()
+  }
+
+  Table {
+    name: "evidence",
+    title: "Evidence",
+    columns: ["Requirement", "Status", "Revision", "Wording", "Children", "Evidence"],
+    rows: rows.map(row => [
+      row.requirement.id,
+      if row.is_satisfied() { "satisfied" } else { "not satisfied" },
+      "{row.requirement.revision}",
+      row.requirement.text,
+      Set.of(row.requirement.children).keys().join("\n"),
+      row.evidence.map(evidence_line).join("\n"),
+    ]),
+  }
+}
+
+// Returns the kind of gap that an objection makes, and the reason.
+table explain(objection: Objection) -> (Str, Str) {
+  :future_date         => ("misdated", "that's later than this report")
+  :older_wording       => ("outdated", "no approval carries that wording over to this edition")
+  :newer_wording       => ("wrong wording", "that wording is newer than this edition's")
+  :unrecorded_wording  => ("wrong wording", "a pass has to record its wording")
+  :unrecorded_hardware => ("wrong hardware", "a pass has to record its hardware")
+  :other_hardware      => ("wrong hardware", "that isn't the hardware being certified")
+}
+
+// Returns a gap's kind, of which there are few enough to filter by, and its details.
+fn describe(gap: Gap) -> (Text, Text) {
+  match gap {
+    :no_test => ("missing", "it links no procedure and has no children")
+    :no_pass(procedure) => ("missing", "{procedure} has no pass on record for this requirement")
+    :rejected_pass(pass, objection) => {
+      (kind, reason) = explain(objection)
+      (kind, "{citation(pass)}, but {reason}")
+    }
+    :failure(run) => ("failed", "{citation(run)}, and no later pass of {run.procedure} counts")
+    :unknown_procedure(procedure) => ("broken link", "{procedure} isn't on the test server")
+    :missing_child(child) => ("broken link", "its child {child} isn't in this edition")
+    :circular => ("broken link", "its breakdown leads back to itself")
+    :unsatisfied_child(child) => ("child", "its child {child} isn't satisfied")
+  }
+}
+
+pub fn gaps_table(rows: [Row]) -> Table {
+  var lines = List<List<Text>>()
+  for row in rows {
+    for gap in row.gaps {
+      (kind, detail) = describe(gap)
+      lines.push([row.requirement.id, kind, detail])
+    }
+  }
+
+  Table { name: "gaps", title: "Gaps", columns: ["Requirement", "Gap", "Detail"], rows: lines }
+}
+
+pub fn unlinked_table(procedures: [Procedure]) -> Table {
+  Table {
+    name: "unlinked-tests",
+    title: "Tests that support no requirement",
+    columns: ["Procedure", "Title"],
+    rows: procedures.map(procedure => [procedure.id, procedure.title]),
+  }
+}
