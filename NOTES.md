@@ -24,3 +24,4 @@ SPEC.md is a brief, so these were decided here. Where in doubt, the choice repor
 - A pass that's dated after the report doesn't count, since it could hide every real failure until that date. A failure that's dated after the report does.
 - A pass against newer wording than the edition's never counts, even with an approval.
 - Ids, including those of hardware configurations, are compared exactly, so `cfg-b` isn't `CFG-B`.
+- In the CSV files, a cell that a spreadsheet could run as a formula or take for a number, such as the id `3.10` or `E7`, begins with a `'`.

@@ -1,0 +1,49 @@
+// The report on one edition and one hardware configuration, and the files that it's saved as.
+import csv
+import ./matrix { Row }
+import ./records { Dossier, Id, Procedure, Target }
+import ./tables { Table }
+
+pub type Report { edition: Id, target: Target, rows: List<Row>, unlinked: List<Procedure> }
+
+pub fn Report.new(
+  edition: Id,
+  target: Target,
+  dossiers: [Dossier],
+  procedures: [Procedure],
+) -> Report {
+  catalog = Set.of(procedures.map(procedure => procedure.id))
+  rows = matrix.rows(dossiers, catalog, target)
+  Report { edition, target, rows, unlinked: matrix.unlinked(dossiers, procedures) }
+}
+
+pub fn Report.has_gaps(self) -> Bool { @rows.any(row => not row.is_satisfied()) }
+
+pub fn Report.summary(self) -> Text {
+  satisfied = @rows.count(row => row.is_satisfied())
+  gaps = @rows.sum(row => row.gaps.size).with_noun("gap", "gaps")
+  unlinked = @unlinked.size.with_noun("unlinked test", "unlinked tests")
+  "Edition {@edition} on {@target.hardware}: {satisfied} of {@rows.size} satisfied, {gaps}, {unlinked}."
+}
+
+// Each line says what it's about, because a spreadsheet's rows get copied into other documents.
+fn Report.csv_of(self, table: Table) -> Text {
+  header = table.columns + ["Edition", "Hardware"]
+
+  // Without :words, a spreadsheet would turn the id 3.10 into 3.1.
+  var writer = csv.Writer.for_people(',', List.filled(header.size, csv.ColumnFormat.words))
+  writer.write_row(header)
+  for cells in table.rows { writer.write_row(cells + [@edition, @target.hardware]) }
+
+  "\u{feff}{writer.take_text()}"  // Excel needs this mark to read UTF-8.
+}
+
+// Returns the name and the contents of each file.
+pub fn Report.files(self) -> List<(Text, Text)> {
+  contents = [
+    tables.evidence_table(@rows),
+    tables.gaps_table(@rows),
+    tables.unlinked_table(@unlinked),
+  ]
+  contents.map(table => ("{table.name}.csv", @csv_of(table)))
+}
