@@ -1,0 +1,38 @@
+// Both servers as they behave on a good day. They keep the edition ED-7, and send short pages.
+import json { Json }
+import server/scenarios { FakeResponse, PeerRequest, Peers }
+import ./records { Approval, Procedure, Requirement, Run }
+import ./service { Page }
+
+pub shared type FakeServers {
+  pub is_frozen: Bool = true,
+  pub requirements: List<Requirement> = [],
+  pub approvals: List<Approval> = [],
+  pub procedures: List<Procedure> = [],
+  pub runs: List<Run> = [],
+}
+
+fn page_of<T: Json + Copy + Owned>(all: [T], request: PeerRequest) -> FakeResponse {
+  offset = (request.query.get("offset") else "").to_int() else panic("a list needs an offset")
+  page = Page<T> { total: all.size, items: copy all[offset..].first_items(2) }
+  FakeResponse { body: json.encode(page) }
+}
+
+pub FakeServers is Peers {
+  fn respond(edit self, request: PeerRequest) -> FakeResponse {
+    // Nothing is ever written, and a server never sees the other one's token.
+    expect request.route[0] == "GET"
+    if request.header("authorization") is some(sent) { expect sent == "Bearer for-{request.peer}" }
+
+    match [request.peer] + request.route[1..] {
+      ["requirements", "editions", "ED-7"] => FakeResponse { body: "\{\"frozen\":{@is_frozen}\}" }
+      ["requirements", "editions", "ED-7", "requirements"] => page_of(@requirements, request)
+      ["requirements", "editions", "ED-7", "approvals"] => page_of(@approvals, request)
+      ["tests", "procedures"] => page_of(@procedures, request)
+      ["tests", "runs"] => {
+        page_of(@runs.filter(run => request.query.get("requirement") == run.requirement), request)
+      }
+      else => FakeResponse { status: 404 }
+    }
+  }
+}
