@@ -136,3 +136,37 @@ test "a folder that can't be made exits with 4" {
     expect_refusal("ED-7 --hardware CFG-B --out absent/report", 4, "can't save the report")
   })
 }
+
+test "whatever fails, the report is right or it isn't there" {
+  with_servers(() => {
+    ended = simulate(() => run_command(command))
+    expect ended.exit_code != 0
+
+    // If nothing was saved, running the command again is all that it takes.
+    if read_file("report/evidence.csv") is none {
+      expect ended.exit_code != 1
+      expect run_command(command).exit_code == 1
+    }
+
+    expect_right_report()
+  })
+}
+
+test "two runs at once never mix their files" {
+  with_servers(() => {
+    (ours, theirs) = simulate(
+      only: [],
+      () => tasks.all(
+        () => run_command(command),
+        () => run_command("ED-7 --hardware CFG-C --out report"),
+      ),
+    )
+
+    expect (ours.exit_code == 1) != (theirs.exit_code == 1)
+    hardware = if ours.exit_code == 1 { "CFG-B" } else { "CFG-C" }
+    for name in ["evidence", "gaps", "unlinked-tests"] {
+      text = read_file("report/{name}.csv") else panic("{name} wasn't saved")
+      expect csv.rows(text, ',')[1].last() == hardware
+    }
+  })
+}
