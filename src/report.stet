@@ -1,6 +1,7 @@
 // The report on one edition and one hardware configuration, and the files that it's saved as.
 import csv
 import ./matrix { Row }
+import ./page
 import ./records { Dossier, Id, Procedure, Target }
 import ./tables { Table }
 
@@ -45,5 +46,10 @@ pub fn Report.files(self) -> List<(Text, Text)> {
     tables.gaps_table(@rows),
     tables.unlinked_table(@unlinked),
   ]
-  contents.map(table => ("{table.name}.csv", @csv_of(table)))
+  title = "Requirement evidence matrix: {@edition} on {@target.hardware}"
+  document = page.document(title, @summary(), @target.now, contents)
+
+  var files = contents.map(table => ("{table.name}.csv", @csv_of(table)))
+  files.push(("report.html", document.text()))
+  files
 }

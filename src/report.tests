@@ -28,6 +28,27 @@ test "a spreadsheet can't run a cell, change an id or find an extra row" {
     == [["'3.10", "not satisfied", "1", "'{text}", "", "", "ED-7", "CFG-B"]]
 }
 
+test "the page has all three tables, flags what isn't satisfied, and escapes the servers' text" {
+  untested = Requirement { ..samples.requirement("R2"), text: "<script>a < b</script>" }
+  html = report_on([
+    dossier([run(:passed, 1)]),
+    Dossier { requirement: untested, approvals: [], runs: [] },
+  ]).file("report.html")
+
+  expect html.contains("1 of 2 satisfied") and html.contains("Made at 1970-04-11T00:00:00Z.")
+  expect html.contains("<tr><td>R1</td><td>satisfied</td>")
+  expect html.contains("<tr class='flagged'><td>R2</td><td>not satisfied</td>")
+  expect html.contains("<tr><td>R2</td><td>missing</td>")
+  expect html.contains("<tr><td>P2</td><td>Fog, salt</td></tr>")
+  expect html.contains("&lt;script&gt;a &lt; b") and not html.contains("<script")
+}
+
+test "the page says so when a table is empty" {
+  expect report_on([dossier([run(:passed, 1)])])
+    .file("report.html")
+    .contains("Gaps (0)</h2>\n<p>None.")
+}
+
 // ## A slow model, written from NOTES.md
 
 // There are few names, revisions and days, so that generated records often meet.

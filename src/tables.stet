@@ -5,8 +5,13 @@ import ./evidence { Evidence, Gap }
 import ./matrix { Row }
 import ./records { Procedure, Run }
 
-// `name` is for a file or a link, and `title` is for people.
-pub data Table { name: Text, title: Text, columns: List<Text>, rows: List<List<Text>> }
+pub data Table {
+  name: Text,   // for a file
+  title: Text,  // for people
+  columns: List<Text>,
+  rows: List<List<Text>>,
+  flagged: Set<Int> = Set(),  // the indexes of the rows that should stand out
+}
 
 pub fn timestamp(moment: Moment) -> Text { "{time.Timestamp.of(moment)}" }
 
@@ -29,6 +34,11 @@ pub fn evidence_table(rows: [Row]) -> Table {
     cells[0] == rows[i].requirement.id and (cells[1] == "satisfied") == rows[i].is_satisfied()
   }
 
+  var flagged = Set<Int>()
+  for index, row in rows {
+    if not row.is_satisfied() { flagged.add(index) }
+  }
+
   Table {
     name: "evidence",
     title: "Evidence",
@@ -41,6 +51,7 @@ pub fn evidence_table(rows: [Row]) -> Table {
       Set.of(row.requirement.children).keys().join("\n"),
       row.evidence.map(evidence_line).join("\n"),
     ]),
+    flagged,
   }
 }
 
