@@ -1,0 +1,32 @@
+#!/bin/sh
+# Runs the built program, $PROGRAM, against the demo's servers, over real sockets.
+set -eu
+demo=$(dirname "$0")/../demo
+
+code=0
+python3 "$demo/servers.py" "$demo/brake-unit.json" "$PORT" \
+  "$PROGRAM" BCU-4 --hardware CFG-B --out report > summary || code=$?
+test "$code" = 1
+echo "Edition BCU-4 on CFG-B: 3 of 8 satisfied, 8 gaps, 1 unlinked test." | diff - summary
+
+cut -d, -f1,2 report/gaps.csv | tail -n +2 > gaps
+diff - gaps <<END
+SYS-2,child
+SYS-2,child
+SYS-2,child
+SYS-2,child
+ENV-1,outdated
+ENV-2,wrong hardware
+ENV-3,failed
+ENV-4,missing
+END
+grep -q "approved by Ines Roy in AP-31" report/evidence.csv
+grep -q "^TP-30,Salt fog" report/unlinked-tests.csv
+grep -q "from −55 °C" report/report.html
+
+# The servers have stopped now.
+code=0
+REQUIREMENTS_URL=$URL TESTS_URL=$URL "$PROGRAM" BCU-4 --hardware CFG-B --out second 2> errors || code=$?
+test "$code" = 3
+grep -q "can't read edition BCU-4" errors
+test ! -e second

@@ -1,0 +1,54 @@
+#!/usr/bin/env python3
+# Runs the built program on an edition that's both very deep and very wide. An argument sets how
+# deep and wide.
+import csv
+import json
+import os
+import pathlib
+import subprocess
+import sys
+
+size = int(sys.argv[1]) if len(sys.argv) > 1 else 10_000
+demo = pathlib.Path(__file__).resolve().parent.parent / "demo"
+
+
+def requirement(id, children=(), procedures=()):
+    text = f"{id} shall hold in all of the conditions that the unit meets."
+    return {"id": id, "revision": 2, "text": text, "children": children, "procedures": procedures}
+
+
+def run(number, procedure, requirement, outcome="passed", day=1):
+    return {
+        "id": f"T-{number}", "procedure": procedure, "requirement": requirement, "revision": 2,
+        "hardware": "CFG-B", "outcome": outcome, "finished_at": f"2024-01-{day:02}T00:00:00Z",
+    }
+
+
+# The last requirement of the chain has many passes, and then one failure on its last page.
+chain = [requirement(f"DEEP-{i}", [f"DEEP-{i + 1}"]) for i in range(size)]
+chain.append(requirement(f"DEEP-{size}", procedures=["TP-0"]))
+runs = [run(i, "TP-0", f"DEEP-{size}") for i in range(size)]
+runs.append(run(size, "TP-0", f"DEEP-{size}", "failed", day=2))
+
+leaves = [requirement(f"LEAF-{i}", procedures=[f"TP-{i}"]) for i in range(size)]
+wide = [requirement("WIDE", [leaf["id"] for leaf in leaves])] + leaves
+runs += [run(5 * i + n, f"TP-{i}", f"LEAF-{i}") for i in range(size) for n in range(5)]
+
+procedures = [{"id": f"TP-{i}", "title": "A test"} for i in range(size + 2)]
+records = {"edition": "BIG", "requirements": chain + wide, "approvals": [], "procedures": procedures, "runs": runs}
+pathlib.Path("records.json").write_text(json.dumps(records))
+
+command = [os.environ["PROGRAM"], "BIG", "--hardware", "CFG-B", "--out", "report"]
+ended = subprocess.run([sys.executable, demo / "servers.py", "records.json", os.environ["PORT"], *command])
+assert ended.returncode == 1, ended.returncode
+
+
+def saved(name):
+    with open(f"report/{name}.csv", encoding="utf-8-sig", newline="") as file:
+        return [row[:2] for row in csv.reader(file)][1:]
+
+
+csv.field_size_limit(sys.maxsize)
+assert saved("evidence") == [[r["id"], "not satisfied"] for r in chain] + [[r["id"], "satisfied"] for r in wide]
+assert saved("gaps") == [[r["id"], "child"] for r in chain[:-1]] + [[f"DEEP-{size}", "failed"]]
+assert saved("unlinked-tests") == [[f"TP-{size}", "A test"], [f"TP-{size + 1}", "A test"]]
