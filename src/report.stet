@@ -21,10 +21,11 @@ pub fn Report.new(
 pub fn Report.has_gaps(self) -> Bool { @rows.any(row => not row.is_satisfied()) }
 
 pub fn Report.summary(self) -> Text {
-  satisfied = @rows.count(row => row.is_satisfied())
+  satisfied = @rows.count(row => row.is_satisfied()).with_commas()
+  total = @rows.size.with_commas()
   gaps = @rows.sum(row => row.gaps.size).with_noun("gap", "gaps")
   unlinked = @unlinked.size.with_noun("unlinked test", "unlinked tests")
-  "Edition {@edition} on {@target.hardware}: {satisfied} of {@rows.size} satisfied, {gaps}, {unlinked}."
+  "Edition {@edition} on {@target.hardware}: {satisfied} of {total} satisfied, {gaps}, {unlinked}."
 }
 
 // Each line says what it's about, because a spreadsheet's rows get copied into other documents.
