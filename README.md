@@ -54,7 +54,7 @@ These are proved of the matrix's rows, for any requirements, approvals and runs 
 - Each requirement has exactly one row, and the evidence table shows that row's id and status.
 - A requirement is satisfied only if it meets all three conditions above. If it meets them, it's satisfied unless it was found to be its own descendant. Finding those circles is only tested.
 - A row cites only linked passes that count, and that no applicable failure of the same procedure has overridden.
-- Nothing is satisfied while its last word on this hardware and this wording is a failure, and nothing without children is satisfied unless it has passed on this hardware.
+- A requirement that failed on this hardware and this wording is never satisfied without a later pass on this hardware. One with no children is never satisfied unless it has passed on this hardware.
 - The unlinked tests are exactly the procedures that no requirement links.
 
 These are checked on every run: the edition is frozen, each list has as many items as its server counts, no id is in a list twice, and each run is about the requirement that was asked for.

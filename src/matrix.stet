@@ -118,7 +118,7 @@ pub fn rows(dossiers: [Dossier], catalog: Set<Id>, target: Target) -> List<Row> 
         and not breakdown.circular(dossiers.map(each => each.requirement)).has(row.requirement.id))
   }
 
-  // The harm: a requirement is signed off though it last failed, on this hardware and this wording.
+  // The harm: a requirement is signed off though it failed on this hardware and never passed since.
   claim every i, row in result {
     every failure in dossiers[i].runs {
       if row.is_satisfied()
