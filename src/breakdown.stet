@@ -39,18 +39,39 @@ pub fn with_ancestors(requirements: [Requirement], ids: [Id]) -> Set<Id> {
   graph.reachable(ids, child => parents.get(child) else [])
 }
 
-// Returns the ids of the requirements that are among their own descendants.
-pub fn circular(requirements: [Requirement]) -> Set<Id> {
+// Numbers the requirements from the bottom up, with one number for all of those on a circle.
+// No proof relies on the numbers being right.
+fn levels(requirements: [Requirement]) -> Map<Id, Size> {
   ids = requirements.map(requirement => requirement.id)
   links = requirements.flat_map(parent => parent.children.map(child => (parent.id, child)))
 
-  var found = Set<Id>()
-  for group in graph.strongly_connected_components(ids, links) {
-    if group.size > 1 { found.extend(group) }
+  var found = Map<Id, Size>()
+  for level, group in graph.strongly_connected_components(ids, links) {
+    for id in group { found[id] = level }
   }
 
-  for (parent, child) in links {
-    if parent == child { found.add(parent) }
+  found
+}
+
+pub spec fn level_of(requirements: [Requirement], id: Id) -> Int {
+  claim result >= 0
+
+  levels(requirements).get(id) else 0
+}
+
+// Returns the ids of the requirements that are among their own descendants.
+pub fn circular(requirements: [Requirement]) -> Set<Id> {
+  // Every other requirement is above all of its children, so no circle can go unnoticed.
+  claim every parent in requirements {
+    result.has(parent.id) or every child in parent.children {
+      level_of(requirements, child) < level_of(requirements, parent.id)
+    }
+  }
+
+  level = levels(requirements)
+  var found = Set<Id>()
+  for parent in requirements {
+    if parent.children.any(child => level[child] >= level[parent.id]) { found.add(parent.id) }
   }
 
   found

@@ -98,6 +98,43 @@ fn own_rows(dossiers: [Dossier], catalog: Set<Id>, circular: Set<Id>, target: Ta
   })
 }
 
+// Each step down from a satisfied row leads to a satisfied row on a lower level, so the steps end.
+proof fn satisfied_rests_on_tests(
+  dossiers: [Dossier],
+  rows: [Row],
+  levels: [Int],
+  hardware: Id,
+  at: Int,
+  depth: Int,
+) {
+  require rows.size == dossiers.size, levels.size == dossiers.size, 0 <= at < rows.size
+  require every level in levels { level >= 0 }
+  require every i, row in rows {
+    if row.gaps.is_empty() {
+      children = dossiers[i].requirement.children
+      are_children_listed(dossiers, dossiers[i].requirement)
+        and (children.size > 0 or promises.rests_on_tests(dossiers, dossiers[i], hardware, 0))
+        and every j, below in dossiers {
+          if children.has(below.requirement.id) {
+            rows[j].gaps.is_empty() and levels[j] < levels[i]
+          }
+        }
+    }
+  }
+
+  require rows[at].gaps.is_empty(), levels[at] < depth
+  decreases depth
+  claim promises.rests_on_tests(dossiers, dossiers[at], hardware, depth)
+
+  prove every j, below in dossiers {
+    if dossiers[at].requirement.children.has(below.requirement.id) {
+      promises.rests_on_tests(dossiers, below, hardware, depth - 1)
+    }
+  } by {
+    satisfied_rests_on_tests(dossiers, rows, levels, hardware, j, depth - 1)
+  }
+}
+
 // `catalog` has the id of each procedure on the test server.
 pub fn rows(dossiers: [Dossier], catalog: Set<Id>, target: Target) -> List<Row> {
   // Every requirement has exactly one row, in the edition's order.
@@ -141,6 +178,15 @@ pub fn rows(dossiers: [Dossier], catalog: Set<Id>, target: Target) -> List<Row> 
     }
   }
 
+  // The harm: a parent is signed off though some part of it has no test beneath it, as on a circle.
+  claim every i, row in result {
+    if row.is_satisfied() {
+      any depth: Int {
+        promises.rests_on_tests(dossiers, dossiers[i], target.hardware, depth)
+      }
+    }
+  }
+
   // A verified requirement with no children has a first procedure, whose pass is the one needed.
   prove every dossier in dossiers {
     if promises.is_verified(dossier, catalog, target) and dossier.requirement.children.is_empty() {
@@ -148,8 +194,19 @@ pub fn rows(dossiers: [Dossier], catalog: Set<Id>, target: Target) -> List<Row> 
     }
   }
 
-  circular = breakdown.circular(dossiers.map(dossier => dossier.requirement))
-  rolled_up(own_rows(dossiers, catalog, circular, target))
+  requirements = dossiers.map(dossier => dossier.requirement)
+  rolled = rolled_up(own_rows(dossiers, catalog, breakdown.circular(requirements), target))
+
+  spec levels = requirements.map(each => breakdown.level_of(requirements, each.id))
+  prove every i, row in rolled {
+    if row.is_satisfied() {
+      promises.rests_on_tests(dossiers, dossiers[i], target.hardware, levels[i] + 1)
+    }
+  } by {
+    satisfied_rests_on_tests(dossiers, rolled, levels, target.hardware, i, levels[i] + 1)
+  }
+
+  rolled
 }
 
 // Returns the tests that support no requirement, in the test server's order.

@@ -44,6 +44,14 @@ test "requirements can't satisfy each other in a circle" {
     == [[:circular, :unsatisfied_child("b")], [:circular, :unsatisfied_child("a")]]
 }
 
+test "a long circle isn't satisfied, even if each of its members has passed" {
+  size = each(4, 5, 50)
+  gaps = gaps_of(List.filled_by(size, i => tested("R{i}", :passed, ["R{(i + 1) % size}"])))
+  for i in 0..size {
+    expect gaps[i] == [:circular, :unsatisfied_child("R{(i + 1) % size}")]
+  }
+}
+
 test "a procedure is unlinked unless a requirement links it, whatever its runs came to" {
   spare = Procedure { id: "P2", title: "Salt fog" }
   procedures = [Procedure { id: "P1", title: "Bench test" }, spare]

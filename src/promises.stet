@@ -84,3 +84,22 @@ pub spec fn is_verified(dossier: Dossier, catalog: Set<Id>, target: Target) -> B
     }
     and every run in dossier.runs { not has_open_failure(dossier, run.procedure, target) }
 }
+
+// Whether every way down from this requirement ends within `depth` steps, at a requirement of the
+// edition that has passed on this hardware. A way that goes round a circle never ends.
+pub spec fn rests_on_tests(dossiers: [Dossier], top: Dossier, hardware: Id, depth: Int) -> Bool {
+  decreases depth
+
+  children = top.requirement.children
+  if children.is_empty() {
+    return any run in top.runs { run.outcome is :passed and run.hardware == hardware }
+  }
+
+  depth > 0
+    and every child in children {
+      any below in dossiers { below.requirement.id == child }
+    }
+    and every below in dossiers {
+      if children.has(below.requirement.id) { rests_on_tests(dossiers, below, hardware, depth - 1) }
+    }
+}
