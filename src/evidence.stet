@@ -71,13 +71,24 @@ fn assess_linked(dossier: Dossier, catalog: Set<Id>, target: Target) -> Assessme
     promises.is_passing(dossier, procedure, catalog, target)
   }
 
-  claim every shown in result.evidence { promises.is_evidence(dossier, shown.pass, target) }
+  claim promises.is_all_the_evidence(dossier, result.evidence, catalog, target)
 
   linked = Set.of(dossier.requirement.procedures)
   var evidence = List<Evidence>(), gaps = List<Gap>()
   for procedure in linked {
     invariant gaps.is_empty() == every done in linked {
       _rest.has(done) or promises.is_passing(dossier, done, catalog, target)
+    }
+
+    invariant every done in linked {
+      if not _rest.has(done) and promises.is_passing(dossier, done, catalog, target) {
+        any shown in evidence { shown.pass.procedure == done }
+      }
+    }
+
+    invariant every shown in evidence {
+      promises.is_evidence(dossier, shown.pass, target)
+        and promises.is_right_approval(dossier, shown.pass, shown.approval)
     }
 
     if not catalog.has(procedure) {
@@ -112,7 +123,7 @@ fn unlinked_failures(dossier: Dossier, target: Target) -> List<Gap> {
 // `catalog` has the id of each procedure on the test server.
 pub fn assess(dossier: Dossier, catalog: Set<Id>, target: Target) -> Assessment {
   claim result.gaps.is_empty() == promises.is_verified(dossier, catalog, target)
-  claim every shown in result.evidence { promises.is_evidence(dossier, shown.pass, target) }
+  claim promises.is_all_the_evidence(dossier, result.evidence, catalog, target)
 
   var assessment = assess_linked(dossier, catalog, target)
   assessment.gaps += unlinked_failures(dossier, target)

@@ -20,6 +20,20 @@ test "a pass against older wording needs an approval, which is cited" {
     == Assessment { evidence: [Evidence { pass, approval: approval(2, 3) }], gaps: [] }
 }
 
+test "each pass cites the approval of its own wording, and current wording cites none" {
+  approvals: List<Approval> = [
+    approval(2, 4),
+    approval(1, 2),
+    approval(1, 3),
+    approval(2, 3),
+    approval(3, 3),
+  ]
+  (tested, cited) = each((1, some(approval(1, 3))), (2, some(approval(2, 3))), (3, none))
+  pass = run(:passed, 1, revision: tested)
+  expect assessed(dossier([pass], each(approvals, approvals.reversed()))).evidence
+    == [Evidence { pass, approval: cited }]
+}
+
 test "a failure overrides an earlier or simultaneous pass, even an approved one" {
   pass = run(:passed, 5, revision: each(2, 3))
   failure = run(:failed, each(5, 6), revision: each(2, 3))

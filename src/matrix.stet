@@ -74,7 +74,7 @@ fn own_rows(dossiers: [Dossier], catalog: Set<Id>, circular: Set<Id>, target: Ta
   claim result.size == dossiers.size
   claim every i, row in result { row.requirement == dossiers[i].requirement }
   claim every i, row in result {
-    every shown in row.evidence { promises.is_evidence(dossiers[i], shown.pass, target) }
+    promises.is_all_the_evidence(dossiers[i], row.evidence, catalog, target)
   }
 
   claim every i, row in result {
@@ -141,9 +141,10 @@ pub fn rows(dossiers: [Dossier], catalog: Set<Id>, target: Target) -> List<Row> 
   claim result.size == dossiers.size
   claim every i, row in result { row.requirement == dossiers[i].requirement }
 
-  // A row cites only passes that count and haven't been overridden.
+  // A row cites a pass for each procedure that's passing, with the approval that it needs. It cites
+  // only passes that count and haven't been overridden.
   claim every i, row in result {
-    every shown in row.evidence { promises.is_evidence(dossiers[i], shown.pass, target) }
+    promises.is_all_the_evidence(dossiers[i], row.evidence, catalog, target)
   }
 
   // A row is satisfied exactly when its own tests and all of its children are.

@@ -1,5 +1,6 @@
 // The rules in NOTES.md, as terms for claims. They share no code with what they judge.
-import ./records { Dossier, Id, Run, Target }
+import ./evidence { Evidence }
+import ./records { Approval, Dossier, Id, Run, Target }
 
 pub spec fn is_approved(dossier: Dossier, revision: Int) -> Bool {
   any approval in dossier.approvals {
@@ -73,6 +74,36 @@ pub spec fn is_evidence(dossier: Dossier, pass: Run, target: Target) -> Bool {
     and dossier.requirement.procedures.has(pass.procedure)
     and is_valid_pass(dossier, pass, target)
     and not is_overridden(dossier, pass, target)
+}
+
+// Whether this is what to cite beside the pass: nothing if it was against the edition's wording,
+// and otherwise an approval on record that leads from the wording it tested to the edition's.
+pub spec fn is_right_approval(dossier: Dossier, pass: Run, cited: Approval?) -> Bool {
+  current = dossier.requirement.revision
+  approval = cited else return pass.revision == current
+  dossier.approvals.has(approval)
+    and approval.requirement == pass.requirement
+    and pass.revision == approval.from_revision
+    and approval.from_revision < current
+    and approval.to_revision == current
+}
+
+// Whether an auditor can follow each citation, and finds one for each procedure that's passing.
+pub spec fn is_all_the_evidence(
+  dossier: Dossier,
+  evidence: [Evidence],
+  catalog: Set<Id>,
+  target: Target,
+) -> Bool {
+  every shown in evidence {
+    is_evidence(dossier, shown.pass, target)
+      and is_right_approval(dossier, shown.pass, shown.approval)
+  }
+    and every procedure in dossier.requirement.procedures {
+      if is_passing(dossier, procedure, catalog, target) {
+        any shown in evidence { shown.pass.procedure == procedure }
+      }
+    }
 }
 
 // All that a requirement needs in order to be satisfied, apart from what its children need.
