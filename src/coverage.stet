@@ -22,6 +22,8 @@ pub fn approval_for(dossier: Dossier, tested: Revision) -> Approval? {
 
 // Returns why this run wouldn't count as a pass, or none if it would.
 pub fn objection(dossier: Dossier, run: Run, target: Target) -> Objection? {
+  claim if result is some(why) { promises.is_true_objection(dossier, run, target, why) }
+
   hardware = run.hardware else return :unrecorded_hardware
   if hardware != target.hardware { return :other_hardware }
 

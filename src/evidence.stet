@@ -24,6 +24,10 @@ type Standing = passed(Run) | failed(Run) | unproven
 
 fn standing(dossier: Dossier, procedure: Id, target: Target) -> Standing {
   claim (result is :failed(_)) == promises.has_open_failure(dossier, procedure, target)
+  claim if result is :failed(failure) {
+    failure.procedure == procedure and promises.is_open_failure(dossier, failure, target)
+  }
+
   claim if result is :unproven { not promises.has_valid_pass(dossier, procedure, target) }
   claim if result is :passed(pass) {
     dossier.runs.has(pass)
@@ -72,6 +76,7 @@ fn assess_linked(dossier: Dossier, catalog: Set<Id>, target: Target) -> Assessme
   }
 
   claim promises.is_all_the_evidence(dossier, result.evidence, catalog, target)
+  claim every gap in result.gaps { promises.is_true_gap(dossier, gap, catalog, target) }
 
   linked = Set.of(dossier.requirement.procedures)
   var evidence = List<Evidence>(), gaps = List<Gap>()
@@ -90,6 +95,8 @@ fn assess_linked(dossier: Dossier, catalog: Set<Id>, target: Target) -> Assessme
       promises.is_evidence(dossier, shown.pass, target)
         and promises.is_right_approval(dossier, shown.pass, shown.approval)
     }
+
+    invariant every gap in gaps { promises.is_true_gap(dossier, gap, catalog, target) }
 
     if not catalog.has(procedure) {
       gaps.push(:unknown_procedure(procedure))
@@ -113,6 +120,10 @@ fn unlinked_failures(dossier: Dossier, target: Target) -> List<Gap> {
       or not promises.has_open_failure(dossier, run.procedure, target)
   }
 
+  claim every gap in result {
+    gap is :failure(failure) and promises.is_open_failure(dossier, failure, target)
+  }
+
   Set.of(dossier.runs.map(run => run.procedure)).keys().filter_map(procedure => {
     if dossier.requirement.procedures.has(procedure) { return none }
     :failed(failure) = standing(dossier, procedure, target) else return none
@@ -124,6 +135,7 @@ fn unlinked_failures(dossier: Dossier, target: Target) -> List<Gap> {
 pub fn assess(dossier: Dossier, catalog: Set<Id>, target: Target) -> Assessment {
   claim result.gaps.is_empty() == promises.is_verified(dossier, catalog, target)
   claim promises.is_all_the_evidence(dossier, result.evidence, catalog, target)
+  claim every gap in result.gaps { promises.is_true_gap(dossier, gap, catalog, target) }
 
   var assessment = assess_linked(dossier, catalog, target)
   assessment.gaps += unlinked_failures(dossier, target)

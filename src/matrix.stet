@@ -21,8 +21,23 @@ spec fn are_children_satisfied(rows: [Row], parent: Requirement) -> Bool {
   }
 }
 
+spec fn is_unsatisfied_child(rows: [Row], parent: Requirement, gap: Gap) -> Bool {
+  gap is :unsatisfied_child(child)
+    and parent.children.has(child)
+    and any row in rows { row.requirement.id == child and not row.gaps.is_empty() }
+}
+
+spec fn is_missing_child(dossiers: [Dossier], parent: Requirement, gap: Gap) -> Bool {
+  gap is :missing_child(child)
+    and parent.children.has(child)
+    and every dossier in dossiers { dossier.requirement.id != child }
+}
+
 fn child_gaps(parent: Requirement, gap_of: fn(Id) -> Gap?) -> List<Gap> {
   claim result.is_empty() == every child in parent.children { gap_of(child) is none }
+  claim every gap in result {
+    any child in parent.children { gap_of(child) == gap }
+  }
 
   Set.of(parent.children).keys().filter_map(gap_of)
 }
@@ -37,6 +52,12 @@ fn rolled_up(rows: [Row]) -> List<Row> {
   claim every i, row in result {
     row.is_satisfied()
       == (rows[i].is_satisfied() and are_children_satisfied(result, row.requirement))
+  }
+
+  claim every i, row in result {
+    every gap in row.gaps {
+      rows[i].gaps.has(gap) or is_unsatisfied_child(result, row.requirement, gap)
+    }
   }
 
   unsatisfied = breakdown.with_ancestors(
@@ -82,6 +103,14 @@ fn own_rows(dossiers: [Dossier], catalog: Set<Id>, circular: Set<Id>, target: Ta
       == (promises.is_verified(dossiers[i], catalog, target)
         and are_children_listed(dossiers, row.requirement)
         and not circular.has(row.requirement.id))
+  }
+
+  claim every i, row in result {
+    every gap in row.gaps {
+      promises.is_true_gap(dossiers[i], gap, catalog, target)
+        or is_missing_child(dossiers, row.requirement, gap)
+        or (gap is :circular and circular.has(row.requirement.id))
+    }
   }
 
   listed = Set.of(dossiers.map(dossier => dossier.requirement.id))
@@ -154,6 +183,17 @@ pub fn rows(dossiers: [Dossier], catalog: Set<Id>, target: Target) -> List<Row> 
         and are_children_listed(dossiers, row.requirement)
         and are_children_satisfied(result, row.requirement)
         and not breakdown.circular(dossiers.map(each => each.requirement)).has(row.requirement.id))
+  }
+
+  // Each gap says something true, though this takes `circular` at its word.
+  claim every i, row in result {
+    every gap in row.gaps {
+      promises.is_true_gap(dossiers[i], gap, catalog, target)
+        or is_missing_child(dossiers, row.requirement, gap)
+        or is_unsatisfied_child(result, row.requirement, gap)
+        or (gap is :circular
+          and breakdown.circular(dossiers.map(each => each.requirement)).has(row.requirement.id))
+    }
   }
 
   // The harm: a requirement is signed off though it failed on this hardware and never passed since.

@@ -1,5 +1,6 @@
 // The rules in NOTES.md, as terms for claims. They share no code with what they judge.
-import ./evidence { Evidence }
+import ./coverage { Objection }
+import ./evidence { Evidence, Gap }
 import ./records { Approval, Dossier, Id, Run, Target }
 
 pub spec fn is_approved(dossier: Dossier, revision: Int) -> Bool {
@@ -61,6 +62,17 @@ pub spec fn has_open_failure(dossier: Dossier, procedure: Id, target: Target) ->
   }
 }
 
+// Whether this very run is such a failure.
+pub spec fn is_open_failure(dossier: Dossier, failure: Run, target: Target) -> Bool {
+  dossier.runs.has(failure)
+    and is_applicable_failure(dossier, failure, target)
+    and every retest in dossier.runs {
+      if retest.procedure == failure.procedure and is_valid_pass(dossier, retest, target) {
+        retest.finished_at <= failure.finished_at
+      }
+    }
+}
+
 pub spec fn is_passing(dossier: Dossier, procedure: Id, catalog: Set<Id>, target: Target) -> Bool {
   catalog.has(procedure)
     and has_valid_pass(dossier, procedure, target)
@@ -114,6 +126,51 @@ pub spec fn is_verified(dossier: Dossier, catalog: Set<Id>, target: Target) -> B
       is_passing(dossier, procedure, catalog, target)
     }
     and every run in dossier.runs { not has_open_failure(dossier, run.procedure, target) }
+}
+
+// Whether the run's record bears out the objection. Wording is only questioned on the right
+// hardware, and the date only when all else is right.
+pub spec fn is_true_objection(dossier: Dossier, run: Run, target: Target, why: Objection) -> Bool {
+  current = dossier.requirement.revision
+  is_on_target = run.hardware == target.hardware
+  match why {
+    :unrecorded_hardware => run.hardware is none
+    :other_hardware => run.hardware is not none and not is_on_target
+    :unrecorded_wording => is_on_target and run.revision is none
+    :newer_wording => is_on_target and run.revision is some(tested) and tested > current
+    :older_wording => {
+      is_on_target
+        and run.revision is some(tested)
+        and tested < current
+        and not is_approved(dossier, tested)
+    }
+    :future_date => {
+      is_on_target
+        and run.revision is some(tested)
+        and (tested == current or (tested < current and is_approved(dossier, tested)))
+        and run.finished_at > target.now
+    }
+  }
+}
+
+// Whether this is a gap in the requirement's own tests, and the records bear out what it says.
+pub spec fn is_true_gap(dossier: Dossier, gap: Gap, catalog: Set<Id>, target: Target) -> Bool {
+  linked = dossier.requirement.procedures
+  match gap {
+    :no_test => linked.is_empty() and dossier.requirement.children.is_empty()
+    :unknown_procedure(procedure) => linked.has(procedure) and not catalog.has(procedure)
+    :no_pass(procedure) => linked.has(procedure)
+      and every run in dossier.runs { run.procedure != procedure or run.outcome is not :passed }
+    :rejected_pass(pass, why) => {
+      dossier.runs.has(pass)
+        and pass.outcome is :passed
+        and linked.has(pass.procedure)
+        and is_true_objection(dossier, pass, target, why)
+        and not has_valid_pass(dossier, pass.procedure, target)
+    }
+    :failure(failure) => is_open_failure(dossier, failure, target)
+    :missing_child(_) | :unsatisfied_child(_) | :circular => false
+  }
 }
 
 // Whether every way down from this requirement ends within `depth` steps, at a requirement of the

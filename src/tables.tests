@@ -20,6 +20,10 @@ test "each gap has a line of its own" {
     :no_pass("P1"),
     :rejected_pass(run(:passed, 1, revision: 2), :older_wording),
     :rejected_pass(run(:passed, 1, hardware: "CFG-A"), :other_hardware),
+    :rejected_pass(run(:passed, 1, hardware: none), :unrecorded_hardware),
+    :rejected_pass(run(:passed, 1, revision: 4), :newer_wording),
+    :rejected_pass(run(:passed, 1, revision: none), :unrecorded_wording),
+    :rejected_pass(run(:passed, 101), :future_date),
     :failure(run(:failed, 1, revision: none, hardware: none)),
     :unknown_procedure("P9"),
     :missing_child("R9"),
@@ -33,6 +37,10 @@ test "each gap has a line of its own" {
     R1 | missing | P1 has no pass on record for this requirement
     R1 | outdated | run passed-1 of P1 passed at 1970-01-02T00:00:00Z against revision 2 on CFG-B, but no approval carries that wording over to this edition
     R1 | wrong hardware | run passed-1 of P1 passed at 1970-01-02T00:00:00Z against revision 3 on CFG-A, but that isn't the hardware being certified
+    R1 | wrong hardware | run passed-1 of P1 passed at 1970-01-02T00:00:00Z against revision 3 on unrecorded hardware, but a pass has to record its hardware
+    R1 | wrong wording | run passed-1 of P1 passed at 1970-01-02T00:00:00Z against revision 4 on CFG-B, but that wording is newer than this edition's
+    R1 | wrong wording | run passed-1 of P1 passed at 1970-01-02T00:00:00Z against unrecorded wording on CFG-B, but a pass has to record its wording
+    R1 | misdated | run passed-101 of P1 passed at 1970-04-12T00:00:00Z against revision 3 on CFG-B, but that's later than this report
     R1 | failed | run failed-1 of P1 failed at 1970-01-02T00:00:00Z against unrecorded wording on unrecorded hardware, and no later pass of P1 counts
     R1 | broken link | P9 isn't on the test server
     R1 | broken link | its child R9 isn't in this edition
