@@ -26,6 +26,13 @@ data Edition is Json { frozen: Bool }
 
 pub fn RequirementsServer.frozen_requirements(self, edition: Id) -> List<Requirement> {
   claim if succeeds { result.all_distinct(requirement => requirement.id) }
+  claim if succeeds {
+    any service.get<Edition> returned header { header.frozen }
+  }
+
+  claim if succeeds {
+    any service.whole_list<Requirement> returned list { identical(result, list) }
+  }
 
   header = service.get<Edition>(
     @api,
@@ -49,6 +56,10 @@ pub fn RequirementsServer.frozen_requirements(self, edition: Id) -> List<Require
 }
 
 pub fn RequirementsServer.approvals(self, edition: Id) -> List<Approval> {
+  claim if succeeds {
+    any service.whole_list<Approval> returned list { identical(result, list) }
+  }
+
   service.whole_list<Approval>(
     approval => approval.id,
     offset => {

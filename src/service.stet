@@ -32,15 +32,35 @@ pub BrokenList is Shown {
   }
 }
 
+// A claim can't name the calls of a parameter, so each page is asked for through this.
+fn ask<T: Owned, E>(offset: Int, page_at: fn(Int) -> Page<T> fails E) -> Page<T> { page_at(offset) }
+
 // Returns a whole list or fails, since a record that went missing could be a failed run.
 // `page_at` is given the number of items to skip.
 pub fn whole_list<T: Owned, E>(id_of: fn(T) -> Id, page_at: fn(Int) -> Page<T> fails E) -> List<T> {
   claim if succeeds { result.all_distinct(id_of) }
 
-  Page { total, items: first_items } = take page_at(0)
+  // The list is as long as every page says, and has each page at the place that was asked for.
+  claim if succeeds { ask returned _ and ask never failed }
+  claim if succeeds {
+    every ask<T>(offset, _) returned page {
+      result.size == page.total
+        and 0 <= offset <= result.size - page.items.size
+        and identical(result[offset..offset + page.items.size], page.items)
+    }
+  }
+
+  // It has nothing else.
+  claim if succeeds {
+    every at in 0..result.size {
+      any ask<T>(offset, _) returned page { offset <= at < offset + page.items.size }
+    }
+  }
+
+  Page { total, items: first_items } = take ask(0, page_at)
   var items = first_items
   while items.size < total {
-    page = page_at(items.size)
+    page = ask(items.size, page_at)
     if page.total != total { fail BrokenList.changed }
     if page.items.is_empty() { break }
     items.append(take page.items)

@@ -14,17 +14,23 @@ fn list_from(pages: [Page<Id>]) -> List<Id> {
   )
 }
 
+// Reads a list from a server that counts `total`, and has `ids` to send.
+fn list_of(total: Size, ids: [Id], page_size: Size) -> List<Id> {
+  whole_list<Id>(id => id, at => page(total, copy ids[at..].first_items(page_size)))
+}
+
 test "a list is read whole, whatever the size of its pages" {
   ids = List<Id>.filled_by(each(0..7), i => "R{i}")
   page_size = each(1, 2, 3, 100)
-  expect whole_list<Id>(id => id, at => page(ids.size, copy ids[at..].first_items(page_size)))
-    == ids
+  expect list_of(ids.size, ids, page_size) == ids
 }
 
 test "a list that's short, long, changing or repeated is refused" {
   expect list_from([page(3, ["a", "b"]), page(3, [])]) fails :wrong_size(3, 2)
   expect list_from([page(0, ["a"])]) fails :wrong_size(0, 1)
   expect list_from([page(2, ["a"]), page(3, ["b"])]) fails :changed
+  expect list_from([page(3, ["a"]), page(2, ["b", "c"])]) fails :changed
+  expect list_from([page(2, ["a"]), page(2, ["b", "c"])]) fails :wrong_size(2, 3)
   expect list_from([page(2, ["a"]), page(2, ["a"])]) fails :repeated("a")
 }
 
@@ -52,4 +58,26 @@ test "a record that could be misread is refused" {
     ("+01:00", ""),
   )
   expect run_from([web.reply(200, sample_run.replace(good, bad))]) fails json.Error { .. }
+}
+
+type Length = Int where 0 <= it <= 40
+type PageSize = Int where 1 <= it <= 9
+
+test "a server that stops short never gives a list" (
+  size: Length,
+  kept: Length,
+  page_size: PageSize,
+) {
+  ids = List<Id>.filled_by(size, i => "R{i}")
+  sent = ids.first_items(kept)
+  if kept < size {
+    expect list_of(size, sent, page_size) fails :wrong_size(size, kept)
+  } else {
+    expect list_of(size, sent, page_size) == ids
+  }
+}
+
+test "there's no limit on the number of pages" {
+  ids = List<Id>.filled_by(5000, i => "R{i}")
+  expect list_of(ids.size, ids, 1) == ids
 }
