@@ -6,7 +6,7 @@ import file_trees
 import io
 import system
 import tasks
-import ./records { Dossier, Id, Target }
+import ./records { Dossier, Id, Run, Target }
 import ./report { Report }
 import ./requirements_server { BadEdition, RequirementsServer }
 import ./test_server { TestServer }
@@ -39,24 +39,47 @@ fn unreadable(what: Str, why: Str) -> Failure {
   Failure { cause: :server, message: "can't read {what}: {why}" }
 }
 
+fn read_runs(tests: TestServer, id: Id) -> List<Run> {
+  claim if succeeds {
+    any TestServer.runs(_, asked) returned runs { asked == id and result == runs }
+  }
+
+  tests.runs(id) catch e { fail unreadable("the runs of {id}", "{e}") }
+}
+
 fn read_dossiers(
   requirements: RequirementsServer,
   tests: TestServer,
   edition: Id,
 ) -> List<Dossier> {
+  // Each of the edition's requirements has a dossier, with all of its approvals and all of its
+  // runs.
+  claim if succeeds {
+    any RequirementsServer.frozen_requirements(_, asked) returned listed {
+      asked == edition
+        and result.size == listed.size
+        and every i, dossier in result { dossier.requirement == listed[i] }
+    }
+  }
+
+  claim if succeeds {
+    any RequirementsServer.approvals(_, asked) returned approvals {
+      asked == edition and every dossier in result {
+        dossier.approvals
+          == approvals.filter(approval => approval.requirement == dossier.requirement.id)
+      }
+    }
+  }
+
   listed = requirements.frozen_requirements(edition) catch e {
     BadEdition(reason) = e else fail unreadable("edition {edition}", "{e}")
     fail Failure { cause: :bad_request, message: "edition {edition} {reason.message}" }
   }
 
   approvals = requirements.approvals(edition) catch e { fail unreadable("the approvals", "{e}") }
-  approvals_of = approvals.group_by(approval => approval.requirement)
-
-  tasks.map(listed, max_tasks: max_calls_at_once, requirement => {
-    id = requirement.id
-    runs = tests.runs(id) catch e { fail unreadable("the runs of {id}", "{e}") }
-    Dossier { requirement, approvals: approvals_of.get(id) else [], runs }
-  })
+  runs =
+    tasks.map(listed, max_tasks: max_calls_at_once, requirement => read_runs(tests, requirement.id))
+  records.dossiers(listed, approvals, runs)
 }
 
 fn make_report(edition: Id, hardware: Id) -> Report {

@@ -5,7 +5,7 @@ import server/scenarios {
   set_peer_behavior, write_file,
 }
 import ./fake_servers { FakeServers }
-import ./records { Procedure }
+import ./records { Approval, Procedure }
 import ./samples { approval, requirement }
 
 // R1 has an approved pass. The failure of R2 is on the second page of its runs.
@@ -73,6 +73,23 @@ test "a report with no gaps exits with 0, but not for other hardware" {
     stdout = "Edition ED-7 on CFG-B: 3 of 3 satisfied, 0 gaps, 1 unlinked test.\n"
     expect run_command(command) == CommandResult { stdout }
     expect run_command("ED-7 --hardware CFG-C --out other").stdout.contains("0 of 3 satisfied")
+  })
+}
+
+test "every approval is used, and a later one brings in a failure" {
+  Peers.approvals = [
+    Approval { ..approval(0, 3), id: "AP-0", requirement: "R2 & co/x" },
+    Approval { ..approval(1, 2), id: "AP-1" },
+    Approval { ..approval(2, 3), id: "AP-2" },
+  ]
+  Peers.runs.push(samples.run(:failed, 2, revision: 1))
+  with_servers(() => {
+    expect run_command("ED-7 --hardware CFG-B --out before").stdout.contains("1 of 3 satisfied")
+    expect (read_file("before/evidence.csv") else "").contains("approved by Ines Roy in AP-2")
+
+    Peers.approvals.push(Approval { ..approval(1, 3), id: "AP-3" })
+    expect run_command(command).exit_code == 1
+    expect saved("gaps") == ["TOP: child", "TOP: child", "R1: failed", "R2 & co/x: failed"]
   })
 }
 

@@ -46,5 +46,34 @@ pub data Dossier { requirement: Requirement, approvals: List<Approval>, runs: Li
   where approvals.all(approval => approval.requirement == requirement.id),
     runs.all(run => run.requirement == requirement.id)
 
+// `runs` has a list for each requirement, in the same order.
+pub fn dossiers(
+  requirements: [Requirement],
+  approvals: [Approval],
+  take runs: List<List<Run>>,
+) -> List<Dossier> {
+  require runs.size == requirements.size
+  claim result.size == requirements.size
+  claim every i, dossier in result {
+    dossier.requirement == requirements[i]
+      and dossier.approvals
+        == approvals.filter(approval => approval.requirement == dossier.requirement.id)
+      and dossier.runs == (old runs)[i]
+  }
+
+  approvals_of = approvals.group_by(approval => approval.requirement)
+  var made = List<Dossier>()
+  for at, its_runs in take runs {
+    requirement = requirements[at]
+    made.push(Dossier {
+      requirement,
+      approvals: approvals_of.get(requirement.id) else [],
+      runs: its_runs,
+    })
+  }
+
+  made
+}
+
 // The hardware configuration that's being certified, and the time of the report.
 pub data Target { hardware: Id, now: Moment }
