@@ -82,7 +82,31 @@ fn read_dossiers(
   records.dossiers(listed, approvals, runs)
 }
 
+fn target_now(hardware: Id) -> Target {
+  claim last Clock.now returned now and result.now == now
+
+  Target { hardware, now: Clock.now() }
+}
+
 fn make_report(edition: Id, hardware: Id) -> Report {
+  // The report is made from just what was asked for and what was read, at the clock's own time.
+  claim if succeeds {
+    any Report.new returned made { identical(result, made) }
+  }
+
+  claim before Report.new(title, target, dossiers, procedures) {
+    title == edition
+      and target.hardware == hardware
+      and any target_now returned timed { target == timed }
+      and any read_dossiers(edition: asked) returned read_in {
+        asked == edition and dossiers == read_in
+      }
+      and any TestServer.procedures returned listed { procedures == listed }
+  }
+
+  // The time is read last, so that a run which finished meanwhile isn't in the future.
+  claim before target_now(_) { read_dossiers returned _ }
+
   (requirements, tests) = (requirements_server.configured(), test_server.configured()) catch e {
     fail Failure { cause: :bad_request, message: "{e}" }
   }
@@ -90,8 +114,7 @@ fn make_report(edition: Id, hardware: Id) -> Report {
   dossiers = read_dossiers(requirements, tests, edition)
   procedures = tests.procedures() catch e { fail unreadable("the procedures", "{e}") }
 
-  // The time is read last, so that a run which finished meanwhile isn't in the future.
-  Report(edition, Target { hardware, now: Clock.now() }, dossiers, procedures)
+  Report(edition, target_now(hardware), dossiers, procedures)
 }
 
 // The folder appears whole or not at all, so its files are always from the same run.

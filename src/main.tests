@@ -4,8 +4,9 @@ import server/scenarios {
   Behavior, CommandResult, Peers, checkpoint, peer_address, read_file, run_command, set_peer,
   set_peer_behavior, write_file,
 }
+import time
 import ./fake_servers { FakeServers }
-import ./records { Approval, Procedure }
+import ./records { Approval, Procedure, Run }
 import ./samples { approval, requirement }
 
 // R1 has an approved pass. The failure of R2 is on the second page of its runs.
@@ -90,6 +91,33 @@ test "every approval is used, and a later one brings in a failure" {
     Peers.approvals.push(Approval { ..approval(1, 3), id: "AP-3" })
     expect run_command(command).exit_code == 1
     expect saved("gaps") == ["TOP: child", "TOP: child", "R1: failed", "R2 & co/x: failed"]
+  })
+}
+
+test "a pass that's dated after the report can't hide a failure" {
+  ahead = each(1m, 24h, 24h * 3650)
+  with_servers(() => {
+    finished_at = Clock.now() + ahead
+    Peers.runs.push(Run { ..samples.run(:passed, 4, of: "R2 & co/x"), finished_at })
+    Peers.runs[0].finished_at = finished_at
+    expect run_command(command).exit_code == 1
+    expect saved("gaps") == ["TOP: child", "TOP: child", "R1: misdated", "R2 & co/x: failed"]
+  })
+}
+
+test "a pass that finished while the servers were being read counts" {
+  with_servers(() => {
+    started_at = Clock.now()
+    Peers.runs[0].finished_at = started_at + 15s
+    set_peer("tests", :slow(10s))
+    expect run_command(command).exit_code == 1
+    expect_right_report()
+
+    // The page gives the same time that the runs were judged by.
+    html = read_file("report/report.html") else panic("the page wasn't saved")
+    (_, some(rest)) = html.cut_text("Made at ") else panic("the page has no time")
+    made_at = time.parse(rest.cut_text(".</p>").0) else panic("the page's time is invalid")
+    expect Clock.now() - 1s <= made_at <= Clock.now()
   })
 }
 
