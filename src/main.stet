@@ -126,6 +126,17 @@ fn save(made: Report, folder: Path) {
 }
 
 fn run(options: Options) -> Report {
+  // Nothing is saved until all of the records have been read, and a failure to save isn't hidden.
+  claim before save(saved, _) {
+    any make_report(edition, hardware) returned made {
+      edition == options.edition and hardware == options.hardware and identical(saved, made)
+    }
+  }
+
+  claim if succeeds {
+    any save(saved, _) returned _ { identical(result, saved) }
+  }
+
   // Saving would refuse this too, but only after all of the calls.
   is_taken = io.exists(options.out.path()) catch e {
     fail Failure { cause: :saving, message: "{e}" }
@@ -144,6 +155,13 @@ fn run(options: Options) -> Report {
 }
 
 fn main() -> u8 {
+  // A script can rely on the exit code: 0 and 1 say whether the saved report has gaps.
+  claim every run returned made {
+    result == if made.has_gaps() { 1 } else { 0 }
+  }
+
+  claim if run failed _ { result >= 2 }
+
   options = cli.read<Options>("evidence-matrix") catch e { return cli.report(e) }
   made = run(options) catch failure {
     message = system.unquoted_line(failure.message)

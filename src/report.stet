@@ -13,12 +13,21 @@ pub fn Report.new(
   dossiers: [Dossier],
   procedures: [Procedure],
 ) -> Report {
+  // What's claimed of the matrix holds of the report.
+  claim result.edition == edition and result.target == target
+  claim result.rows == matrix.rows(dossiers, Set.of(procedures.map(listed => listed.id)), target)
+  claim result.unlinked == matrix.unlinked(dossiers, procedures)
+
   catalog = Set.of(procedures.map(procedure => procedure.id))
   rows = matrix.rows(dossiers, catalog, target)
   Report { edition, target, rows, unlinked: matrix.unlinked(dossiers, procedures) }
 }
 
-pub fn Report.has_gaps(self) -> Bool { @rows.any(row => not row.is_satisfied()) }
+pub fn Report.has_gaps(self) -> Bool {
+  claim result == any row in @rows { row.gaps.size > 0 }
+
+  @rows.any(row => not row.is_satisfied())
+}
 
 pub fn Report.summary(self) -> Text {
   satisfied = @rows.count(row => row.is_satisfied()).with_commas()

@@ -83,6 +83,16 @@ fn describe(gap: Gap) -> (Text, Text) {
 }
 
 pub fn gaps_table(rows: [Row]) -> Table {
+  // There's a line for each gap, under its requirement's id.
+  claim result.rows.size == rows.sum(row => row.gaps.size)
+  claim every row in rows {
+    every gap in row.gaps {
+      any cells in result.rows {
+        cells.size == 3 and cells[0] == row.requirement.id and (cells[1], cells[2]) == describe(gap)
+      }
+    }
+  }
+
   var lines = List<List<Text>>()
   for row in rows {
     for gap in row.gaps {
