@@ -6,6 +6,7 @@ import server/scenarios {
 }
 import time
 import ./fake_servers { FakeServers }
+import ./model { World }
 import ./records { Approval, Procedure, Run }
 import ./samples { approval, requirement }
 
@@ -118,6 +119,24 @@ test "a pass that finished while the servers were being read counts" {
     (_, some(rest)) = html.cut_text("Made at ") else panic("the page has no time")
     made_at = time.parse(rest.cut_text(".</p>").0) else panic("the page's time is invalid")
     expect Clock.now() - 1s <= made_at <= Clock.now()
+  })
+}
+
+test "what's saved from the servers' records agrees with the model" (
+  generated: World,
+  has_passed: Bool,
+) {
+  world = if has_passed { generated.with_every_test_passed() } else { generated }
+  with_servers(() => {
+    now = Clock.now()
+    Peers.requirements = world.requirements()
+    Peers.approvals = world.approvals()
+    Peers.procedures = model.procedures()
+    Peers.runs = world.runs(now)
+    if world.entries.is_empty() { return expect_refusal(command, 2, "has no requirements") }
+
+    expect run_command(command).exit_code == if world.has_gaps() { 1 } else { 0 }
+    world.expect_tables(now, name => read_file("report/{name}") else panic("{name} wasn't saved"))
   })
 }
 
