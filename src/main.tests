@@ -140,6 +140,40 @@ test "what's saved from the servers' records agrees with the model" (
   })
 }
 
+test "each of the four lists is read to its last page" {
+  for i in 3..9 {
+    Peers.requirements.insert(0, requirement("R{i}", procedures: ["P{i}"]))
+    Peers.approvals.insert(0, Approval { ..approval(2, 3), id: "AP-{i}", requirement: "R{i}" })
+    Peers.procedures.insert(0, Procedure { id: "P{i}", title: "" })
+    Peers.runs.insert(0, samples.run(:passed, 1, "P{i}", revision: 2, of: "R{i}"))
+    Peers.runs.insert(0, samples.run(:voided, u16(i), of: "R2 & co/x"))
+  }
+
+  with_servers(() => {
+    stdout = "Edition ED-7 on CFG-B: 7 of 9 satisfied, 2 gaps, 1 unlinked test.\n"
+    expect run_command(command) == CommandResult { exit_code: 1, stdout }
+    expect saved("gaps") == ["TOP: child", "R2 & co/x: failed"]
+  })
+}
+
+test "eight calls are made at a time" {
+  (size, rounds) = each((8, 1), (9, 2))
+  Peers.requirements = List.filled_by(size, i => requirement("N{i}"))
+  with_servers(() => {
+    set_peer_behavior("tests", Behavior { path: "/runs", response: :slow(10s) })
+    started_at = Clock.now()
+    expect run_command(command).exit_code == 1
+    expect 10s * rounds <= Clock.now() - started_at < 10s * rounds + 5s
+  })
+}
+
+test "a token isn't sent in the clear" {
+  server = each("REQUIREMENTS", "TESTS")
+  with_servers(() => {
+    expect_refusal("{server}_URL=http://server.example {server}_TOKEN=secret {command}", 2, "https")
+  })
+}
+
 test "each server gets its own token" {
   with_servers(() => {
     since = checkpoint()
@@ -178,10 +212,15 @@ test "if any list can't be read, there's no report" {
   )
   behavior = each(
     Behavior { path, response: :status(401) },
+    Behavior { path, response: :status(403) },
     Behavior { path, response: :status(404) },
+    Behavior { path, response: :status(410) },
+    Behavior { path, response: :status(429) },
     Behavior { path, response: :status(500) },
     Behavior { path, response: :stall },
+    Behavior { path, response: :status(204) },
     Behavior { path, body: "<html>" },
+    Behavior { path, body: `{"items":[]}` },
     Behavior { path, body: `{"total":1,"items":[]}` },
   )
   with_servers(() => {

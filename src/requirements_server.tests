@@ -25,6 +25,12 @@ test "an edition that's missing, not frozen or empty is refused" {
   expect requirements_from([frozen(), page(0, [])]) fails BadEdition.empty
 }
 
+test "an edition that doesn't say that it's frozen isn't taken to be" {
+  expect requirements_from([web.reply(200, "\{\}"), page(1, [requirement("A")])]) fails json.Error {
+    ..,
+  }
+}
+
 test "a requirement that doesn't list its children isn't taken to have none" {
   body = `{"total":1,"items":[{"id":"A","revision":1,"text":"","procedures":[]}]}`
   expect requirements_from([frozen(), web.reply(200, body)]) fails json.Error { .. }

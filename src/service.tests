@@ -1,4 +1,5 @@
 import ./records { Run }
+import ./samples
 
 fn page(total: Size, take items: List<Id>) -> Page<Id> { Page { total, items } }
 
@@ -80,4 +81,39 @@ test "a server that stops short never gives a list" (
 test "there's no limit on the number of pages" {
   ids = List<Id>.filled_by(5000, i => "R{i}")
   expect list_of(ids.size, ids, 1) == ids
+}
+
+// Expects that each of these fields has to be there, since a default could stand for better news.
+fn expect_required<T: Json + Owned>(record: T, fields: [Str]) {
+  body = json.encode(record)
+  replies: List<web.SendResult> = [
+    web.reply(200, body),
+    web.reply(200, body.replace("\"{each(fields)}\":", "\"other\":")),
+  ]
+  api = client("https://tests.example", none)
+  with Http = web.FakeHttp { replies } {
+    expect get<T>(api, "/record") succeeds
+    expect get<T>(api, "/record") fails json.Error { .. }
+  }
+}
+
+test "a record or a page that leaves out a field is refused" {
+  match each(0..5) {
+    0 => expect_required(samples.requirement("R1"), [
+      "id", "revision", "text", "children", "procedures",
+    ])
+    1 => expect_required(samples.approval(2, 3), [
+      "id", "requirement", "from_revision", "to_revision", "approved_by",
+    ])
+    2 => expect_required(samples.run(:failed, 1), [
+      "id", "procedure", "requirement", "outcome", "finished_at",
+    ])
+    3 => expect_required(records.Procedure { id: "P1", title: "Bench" }, ["id", "title"])
+    else => expect_required(page(0, []), ["total", "items"])
+  }
+}
+
+test "a run may leave out its wording and its hardware" {
+  run = run_from([web.reply(200, sample_run.replace(`"revision":3,"hardware":"CFG-B",`, ""))])
+  expect run.revision is none and run.hardware is none
 }
