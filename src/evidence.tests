@@ -79,6 +79,20 @@ test "a requirement with no test, or a link to nothing, has a gap" {
     == [:unknown_procedure("P9")]
 }
 
+test "each kind of miss is nearer than the next, even if the next is later" {
+  misses: List<(Run, Objection)> = [
+    (run(:passed, 101), :future_date),
+    (run(:passed, 102, revision: 2), :older_wording),
+    (run(:passed, 103, revision: 4), :newer_wording),
+    (run(:passed, 104, revision: none), :unrecorded_wording),
+    (run(:passed, 105, hardware: none), :unrecorded_hardware),
+    (run(:passed, 106, hardware: "CFG-A"), :other_hardware),
+  ]
+  for at, (pass, why) in misses {
+    expect gaps_in(dossier(misses[at..].map(miss => miss.0))) == [:rejected_pass(pass, why)]
+  }
+}
+
 test "a gap cites the pass that came nearest to counting" {
   nearest = run(:passed, 2, revision: 2)
   runs: List<Run> = [run(:passed, 1, revision: 2), nearest, run(:passed, 3, hardware: "CFG-A")]

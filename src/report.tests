@@ -50,6 +50,37 @@ test "the page says so when a table is empty" {
     .contains("Gaps (0)</h2>\n<p>None.")
 }
 
+test "the files say what they're about, and what each column is" {
+  report = report_on([dossier([run(:passed, 1)])])
+  expect report.file("evidence.csv").starts_with(
+    "\u{feff}Requirement,Status,Revision,Wording,Children,Evidence,Edition,Hardware\r\n"
+  )
+  expect report.file("report.html").contains("<h1>Requirement evidence matrix: ED-7 on CFG-B</h1>")
+}
+
+// Returns what's inside each element with this tag.
+fn elements(html: Str, tag: Str) -> List<Text> {
+  html.split_text("<{tag}").list()[1..].map(rest => {
+    copy (rest.cut('>').1 else panic("a tag isn't closed")).cut_text("</{tag}>").0
+  })
+}
+
+fn Report.expect_page_and_summary_match_tables(self) {
+  saved = ["evidence", "gaps", "unlinked-tests"].map(name => csv.rows(@file("{name}.csv"), ','))
+  html =
+    @file("report.html").replace("&#39;", "'").replace("<th>", "<td>").replace("</th>", "</td>")
+  shown =
+    elements(html, "table").map(table => elements(table, "tr").map(row => elements(row, "td")))
+  expect shown == saved.filter(table => table.size > 1).map(table => {
+    table.map(cells => copy cells[..cells.size - 2])  // The page's title has the last two columns.
+  })
+
+  satisfied = saved[0].count(cells => cells[1] == "satisfied")
+  expect @summary()
+    .contains(": {satisfied} of {saved[0].size - 1} satisfied, {saved[1].size - 1} gap")
+  expect @summary().contains(", {saved[2].size - 1} unlinked test") and html.contains(@summary())
+}
+
 test "the saved tables agree with the model" (generated: World, has_passed: Bool) {
   world = if has_passed { generated.with_every_test_passed() } else { generated }
   now = target().now
@@ -61,5 +92,6 @@ test "the saved tables agree with the model" (generated: World, has_passed: Bool
 
   report = Report("ED-7", target(), dossiers, model.procedures())
   world.expect_tables(now, name => report.file(name))
+  report.expect_page_and_summary_match_tables()
   expect report.has_gaps() == world.has_gaps()
 }

@@ -34,6 +34,8 @@ pub fn evidence_table(rows: [Row]) -> Table {
     cells[0] == rows[i].requirement.id and (cells[1] == "satisfied") == rows[i].is_satisfied()
   }
 
+  claim every i, row in rows { result.flagged.has(i) == not row.is_satisfied() }
+
   var flagged = Set<Int>()
   for index, row in rows {
     if not row.is_satisfied() { flagged.add(index) }

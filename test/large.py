@@ -2,9 +2,11 @@
 # Runs the built program on an edition that's both very deep and very wide. An argument sets how
 # deep and wide.
 import csv
+import html
 import json
 import os
 import pathlib
+import re
 import subprocess
 import sys
 
@@ -34,8 +36,20 @@ leaves = [requirement(f"LEAF-{i}", procedures=[f"TP-{i}"]) for i in range(size)]
 wide = [requirement("WIDE", [leaf["id"] for leaf in leaves])] + leaves
 runs += [run(5 * i + n, f"TP-{i}", f"LEAF-{i}") for i in range(size) for n in range(5)]
 
+# No member of this circle has a test.
+circle = [requirement(f"ROUND-{i}", [f"ROUND-{(i + 1) % size}"]) for i in range(size)]
+
+# This passed against the wording that only the last of its many approvals covers.
+reworded = {**requirement("REWORDED", procedures=["TP-0"]), "revision": size + 2}
+runs.append(run(0, "TP-0", "REWORDED"))
+approvals = [
+    {"id": f"AP-{i}", "requirement": "REWORDED", "from_revision": i, "to_revision": size + 2, "approved_by": "Ines Roy"}
+    for i in reversed(range(2, size + 2))
+]
+
 procedures = [{"id": f"TP-{i}", "title": "A test"} for i in range(size + 2)]
-records = {"edition": "BIG", "requirements": chain + wide, "approvals": [], "procedures": procedures, "runs": runs}
+requirements = chain + circle + wide + [reworded]
+records = {"edition": "BIG", "requirements": requirements, "approvals": approvals, "procedures": procedures, "runs": runs}
 pathlib.Path("records.json").write_text(json.dumps(records))
 
 command = [os.environ["PROGRAM"], "BIG", "--hardware", "CFG-B", "--out", "report"]
@@ -43,12 +57,28 @@ ended = subprocess.run([sys.executable, demo / "servers.py", "records.json", os.
 assert ended.returncode == 1, ended.returncode
 
 
-def saved(name):
+def table(name):
     with open(f"report/{name}.csv", encoding="utf-8-sig", newline="") as file:
-        return [row[:2] for row in csv.reader(file)][1:]
+        return [row[:-2] for row in csv.reader(file)][1:]
+
+
+def saved(name):
+    return [row[:2] for row in table(name)]
 
 
 csv.field_size_limit(sys.maxsize)
-assert saved("evidence") == [[r["id"], "not satisfied"] for r in chain] + [[r["id"], "satisfied"] for r in wide]
-assert saved("gaps") == [[r["id"], "child"] for r in chain[:-1]] + [[f"DEEP-{size}", "failed"]]
+assert saved("evidence") == (
+    [[r["id"], "not satisfied"] for r in chain + circle] + [[r["id"], "satisfied"] for r in wide + [reworded]]
+)
+assert table("evidence")[-1][-1].endswith("approved by Ines Roy in AP-2")
+assert saved("gaps") == (
+    [[r["id"], "child"] for r in chain[:-1]]
+    + [[f"DEEP-{size}", "failed"]]
+    + [[r["id"], kind] for r in circle for kind in ["broken link", "child"]]
+)
 assert saved("unlinked-tests") == [[f"TP-{size}", "A test"], [f"TP-{size + 1}", "A test"]]
+
+# The page has every cell of the three tables.
+page = pathlib.Path("report/report.html").read_text(encoding="utf-8")
+shown = [html.unescape(cell) for cell in re.findall("<td>(.*?)</td>", page, re.DOTALL)]
+assert shown == [cell for name in ["evidence", "gaps", "unlinked-tests"] for row in table(name) for cell in row]
