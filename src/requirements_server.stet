@@ -30,6 +30,7 @@ pub fn RequirementsServer.frozen_requirements(self, edition: Id) -> List<Require
     any service.get<Edition> returned header { header.frozen }
   }
 
+  claim if succeeds { service.get never failed }
   claim if succeeds {
     any service.whole_list<Requirement> returned list { identical(result, list) }
   }
@@ -56,6 +57,7 @@ pub fn RequirementsServer.frozen_requirements(self, edition: Id) -> List<Require
 }
 
 pub fn RequirementsServer.approvals(self, edition: Id) -> List<Approval> {
+  claim if succeeds { service.get never failed }
   claim if succeeds {
     any service.whole_list<Approval> returned list { identical(result, list) }
   }
