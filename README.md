@@ -37,7 +37,7 @@ FOLDER has to be new, so an earlier report is never replaced. It appears whole o
 NOTES.md has the details, and the questions that the spec left open.
 
 ## What the servers have to answer
-All calls are GETs that return JSON. A list comes in pages, as `{"total": 120, "items": [...]}`, where `total` counts the whole list and `offset` is the number of items to skip. The server chooses the size of a page, up to 16 MiB. Ids are unique within a list. demo/brake-unit.json has examples of each item.
+All calls are GETs that return JSON. A list comes in pages, as `{"total": 120, "items": [...]}`, where `total` counts the whole list and `offset` is the number of items to skip. The server chooses the size of a page, up to 16 MiB. Ids are unique within a list, and a server mustn't remove an item while its list is being read. demo/brake-unit.json has examples of each item.
 
 | Server | Path | Fields |
 |-|-|-|
@@ -50,13 +50,23 @@ All calls are GETs that return JSON. A list comes in pages, as `{"total": 120, "
 A revision is a whole number that rises with each rewording. An outcome is `passed`, `failed` or `voided`, and a time is in RFC 3339. A run's `revision` and `hardware` may be null or absent, and every other field is required. Other fields are ignored. A call gets 30 seconds and up to four tries, and eight are made at a time.
 
 ## What's proved and what's tested
-These are proved of the matrix's rows, for any requirements, approvals and runs that it's given:
-- Each requirement has exactly one row, and the evidence table shows that row's id and status.
-- A requirement is satisfied only if it meets all three conditions above. If it meets them, it's satisfied unless it was found to be its own descendant. Finding those circles is only tested.
-- A row cites only linked passes that count, and that no applicable failure of the same procedure has overridden.
-- A requirement that failed on this hardware and this wording is never satisfied without a later pass on this hardware. One with no children is never satisfied unless it has passed on this hardware.
+These are proved of the report's rows, for any requirements, approvals and runs that it's given:
+- Each requirement has exactly one row.
+- A requirement is satisfied only if it meets all three conditions above. If it meets them, it's satisfied unless it was found to be on a circle.
+- Every way down from a satisfied requirement ends at one that has passed on this hardware, so nothing on a circle is ever satisfied. That the gap for a circle goes to all of its members, and to no others, is only tested.
+- A requirement that failed on this hardware and this wording is never satisfied without a later pass on this hardware.
+- A row cites a pass for each linked procedure that's passing. It cites only linked passes that count, and that no applicable failure of the same procedure has overridden.
+- A pass against older wording is cited with an approval from that very wording to the edition's. A pass against the edition's wording is cited with none.
+- The records bear out each gap, apart from a circle. For instance, a pass that's rejected for its hardware was on other hardware or recorded none, and a failure that's cited applies and hasn't been cleared. That every reason is listed, that a gap cites the nearest miss, and the words for each kind of gap are only tested.
 - The unlinked tests are exactly the procedures that no requirement links.
 
-These are checked on every run: the edition is frozen, each list has as many items as its server counts, no id is in a list twice, and each run is about the requirement that was asked for.
+These are proved of the way in and the way out:
+- Each list that's used has every page that was read for it, in its place, and nothing else. No report is made once a call has failed for good. Asking for the right address, and reading the JSON, are only tested.
+- The report is made from all of the requirements and procedures that were read, and each requirement gets all of its approvals. Carrying the runs from the eight parallel calls to their requirements is only tested.
+- Runs are judged for the hardware that was asked for, at the clock's time once they've all been read. The clock itself is trusted.
+- The evidence table has each row's id and status, and the table of gaps has one line for each gap. Their other words, the summary, and writing the tables as CSV and HTML are only tested.
+- After a report is saved, the exit code is 0 if it has no gaps, and 1 if it has. If reading or saving fails, it's neither. Which of 2, 3 and 4 it is, and that the folder is whole or absent, are only tested.
 
-These are only tested: fetching the records and matching approvals to their requirements, the kind and wording of each gap, which approval a row cites, the CSV and HTML files, the summary and the exit codes. The tests compare the saved statuses with a slow model, run the command through server failures, kills and power cuts, and run the built program on 20,000 requirements, half of them in one chain.
+These are checked on every run, which stops if one is false: the edition is frozen, each list has as many items as each of its pages counts, no id is in a list twice, and each run is about the requirement that was asked for. That a server counts its records rightly, and doesn't swap one for another between two pages, can't be checked this way.
+
+The tests compare the saved statuses, gaps and citations with a slow model, both directly and through fake servers. They run the command through server failures, kills and power cuts, and run the built program on 30,000 requirements, a third of them in one chain and a third in one circle.
