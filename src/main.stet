@@ -52,8 +52,7 @@ fn read_dossiers(
   tests: TestServer,
   edition: Id,
 ) -> List<Dossier> {
-  // Each of the edition's requirements has a dossier, with all of its approvals and all of its
-  // runs.
+  // Each of the edition's requirements has a dossier, with all of its approvals.
   claim if succeeds {
     any RequirementsServer.frozen_requirements(_, asked) returned listed {
       asked == edition
@@ -70,6 +69,9 @@ fn read_dossiers(
       }
     }
   }
+
+  // Runs that couldn't be read are never taken for no runs.
+  claim if succeeds { TestServer.runs never failed }
 
   listed = requirements.frozen_requirements(edition) catch e {
     BadEdition(reason) = e else fail unreadable("edition {edition}", "{e}")
