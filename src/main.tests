@@ -1,5 +1,6 @@
 // These tests run the real main against fake servers, on a simulated machine.
 import csv
+import json
 import server/scenarios {
   Behavior, CommandResult, Peers, checkpoint, peer_address, read_file, run_command, set_peer,
   set_peer_behavior, write_file,
@@ -226,6 +227,25 @@ test "if any list can't be read, there's no report" {
   with_servers(() => {
     set_peer_behavior(peer, behavior)
     expect_refusal(command, 3, "can't read {what}")
+  })
+}
+
+test "a no-break space can't move a failure to other hardware" {
+  Peers.requirements = [requirement("R1", procedures: ["P1"])]
+  failure = json.encode(samples.run(:failed, 2)).replace("CFG-B", "CFG-B\u{a0}")
+  body = "\{\"total\":2,\"items\":[{json.encode(samples.run(:passed, 1))},{failure}]\}"
+  with_servers(() => {
+    set_peer_behavior("tests", Behavior { path: "/runs", body })
+    expect_refusal(command, 3, "items[1].hardware")
+  })
+}
+
+test "a no-break space can't approve a rewording" {
+  unsigned = json.encode(approval(2, 3)).replace("Ines Roy", "\u{a0}")
+  body = "\{\"total\":1,\"items\":[{unsigned}]\}"
+  with_servers(() => {
+    set_peer_behavior("requirements", Behavior { path: "/editions/ED-7/approvals", body })
+    expect_refusal(command, 3, "items[0].approved_by")
   })
 }
 
