@@ -25,6 +25,7 @@ SPEC.md is a brief, so these were decided here. Where in doubt, the choice repor
 - A pass that's dated after the report doesn't count, since it could hide every real failure until that date. A failure that's dated after the report does.
 - A pass against newer wording than the edition's never counts, even with an approval.
 - Ids, including those of hardware configurations, are compared exactly, so `cfg-b` isn't `CFG-B`.
+- An id is refused, and no report is made, if it's blank, starts or ends with a space, or has a character that can't be seen, such as a tab, a no-break space or a zero-width space. An approver's name only needs one character that can be seen.
 - The runs are read one requirement at a time, so a run that is recorded while the command is working may be left for the next report. If a list changes size between two of its pages, the command stops, and can be run again.
 - In the CSV files, a cell that a spreadsheet could run as a formula or take for a number, such as the id `3.10` or `E7`, begins with a `'`.
 - A child that isn't in the edition, a link to a procedure that isn't on the test server, and a breakdown that goes in a circle are gaps, so the rest of the edition can still be reported on.

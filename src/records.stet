@@ -1,8 +1,20 @@
 // The records that the two servers keep.
 import json { Json }
+import unicode
 
-// Ids are compared exactly, so one with a stray space is refused rather than left to match nothing.
-pub type Id = Text where not it.is_empty() and it == it.trim(), "can't be blank or padded"
+fn is_visible(c: Char) -> Bool {
+  c != ' ' and unicode.is_printable(c) and not unicode.is_default_ignorable(c)
+}
+
+// Ids are compared exactly, so one with a stray space or a character that nobody can see is refused
+// rather than left to match nothing.
+pub type Id = Text
+  where not it.is_empty() and it == it.trim(), "can't be blank or padded",
+    it.chars.all(c => c == ' ' or is_visible(c)),
+    "can't have an invisible character or an odd space"
+
+// A person's name is only shown, and may be spelled with invisible characters.
+pub type Name = Text where it.chars.any(is_visible), "can't be blank"
 
 // The number of a requirement's wording, which rises each time that it's reworded.
 pub type Revision = Int where it >= 0
@@ -22,7 +34,7 @@ pub data Approval is Json {
   requirement: Id,
   from_revision: Revision,
   to_revision: Revision,
-  approved_by: Id,
+  approved_by: Name,
 }
 
 pub data Procedure is Json { id: Id, title: Text }
