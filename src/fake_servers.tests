@@ -10,6 +10,7 @@ pub shared type FakeServers {
   pub approvals: List<Approval> = [],
   pub procedures: List<Procedure> = [],
   pub runs: List<Run> = [],
+  pub later_runs: List<Run>? = none,  // what `runs` becomes once a page of them has been sent
 }
 
 fn page_of<T: Json + Copy + Owned>(all: [T], request: PeerRequest) -> FakeResponse {
@@ -30,7 +31,10 @@ pub FakeServers is Peers {
       ["requirements", "editions", "ED-7", "approvals"] => page_of(@approvals, request)
       ["tests", "procedures"] => page_of(@procedures, request)
       ["tests", "runs"] => {
-        page_of(@runs.filter(run => request.query.get("requirement") == run.requirement), request)
+        asked = request.query.get("requirement")
+        page = page_of(@runs.filter(run => asked == run.requirement), request)
+        if @later_runs.take() is some(runs) { @runs = runs }
+        page
       }
       else => FakeResponse { status: 404 }
     }

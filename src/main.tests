@@ -249,6 +249,18 @@ test "a no-break space can't approve a rewording" {
   })
 }
 
+test "a failure isn't skipped when one run is removed and another added between two pages" {
+  Peers.requirements = [requirement("R1", procedures: ["P1"])]
+  kept: List<Run> = [samples.run(:passed, 2), samples.run(:failed, 3), samples.run(:voided, 4)]
+  Peers.runs = [samples.run(:voided, 1)] + kept
+  Peers.later_runs = kept + [samples.run(:voided, 5)]
+  with_servers(() => {
+    expect_refusal(command, 3, "the list changed while it was being read")
+    expect run_command(command).exit_code == 1
+    expect saved("gaps") == ["R1: failed"]
+  })
+}
+
 test "an edition that lists a requirement twice is refused" {
   Peers.requirements.push(requirement("R1"))
   with_servers(() => expect_refusal(command, 3, `"R1" is listed twice`))
