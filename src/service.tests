@@ -78,6 +78,52 @@ test "a server that stops short never gives a list" (
   }
 }
 
+type Place = Int where 0 <= it <= 7
+
+type Edit =
+  | add(at: Place)
+  | remove(at: Place)
+  | replace(from: Place, to: Place)
+  | move(from: Place, to: Place)
+
+fn apply(edit ids: List<Id>, change: Edit, new_id: Id) {
+  match change {
+    :add(at) => ids.insert(at % (ids.size + 1), new_id)
+    _ if ids.is_empty() => {}
+    :remove(at) => _ = ids.remove(at % ids.size)
+    :replace(from, to) | :move(from, to) => {
+      removed = ids.remove(from % ids.size)
+      ids.insert(to % (ids.size + 1), if change is :move(_, _) { removed } else { new_id })
+    }
+  }
+}
+
+// The server makes one of the edits, or none, after each page that it sends.
+test "a list that's edited while it's read is refused, or has all that it had at one time" (
+  edits: List<Edit?>,
+) {
+  page_size = each(1, 2, 3)
+  var ids = List<Id>.filled_by(each(2, 5, 8), i => "R{i}")
+  var versions = List<Set<Id>>()
+  listed = whole_list<Id>(
+    id => id,
+    offset => {
+      sent = page(ids.size, copy ids[min(offset, ids.size)..].first_items(page_size))
+      versions.push(Set.of(ids))
+      if edits.get(versions.size - 1) is some(some(change)) {
+        apply(edit ids, change, "N{versions.size}")
+      }
+
+      sent
+    },
+  ) catch _ {
+    expect edits.first_items(versions.size - 1).any(change => change is not none)
+    return
+  }
+
+  expect versions.has(Set.of(listed))
+}
+
 test "there's no limit on the number of pages" {
   ids = List<Id>.filled_by(5000, i => "R{i}")
   expect list_of(ids.size, ids, 1) == ids
