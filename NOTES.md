@@ -9,7 +9,6 @@ SPEC.md is a brief, so these were decided here. Where in doubt, the choice repor
 4. **What does an approval cover?** All runs of one requirement at one older revision, for one later revision. Approvals don't chain: 1 to 2 and 2 to 3 don't make 1 to 3.
 5. **Does one procedure's pass satisfy a requirement that links several?** No. Each needs a pass, and that goes for a parent's own procedures too.
 6. **Which tests "support no requirement"?** The procedures on the test server that no requirement of this edition links. A linked procedure that has no usable pass is a gap instead.
-7. **Can a server remove a record?** It's taken that a run is voided, and never deleted. If a server removed one item and added another between two pages of a list, the total would stay the same, and a third item could be skipped unnoticed, against rule 7. A server that does that has to page through a snapshot.
 
 ## Rules that must always hold
 1. Every requirement in the edition has exactly one row.
@@ -26,7 +25,7 @@ SPEC.md is a brief, so these were decided here. Where in doubt, the choice repor
 - A pass against newer wording than the edition's never counts, even with an approval.
 - Ids, including those of hardware configurations, are compared exactly, so `cfg-b` isn't `CFG-B`.
 - An id is refused, and no report is made, if it's blank, starts or ends with a space, or has a character that can't be seen, such as a tab, a no-break space or a zero-width space. An approver's name only needs one character that can be seen.
-- The runs are read one requirement at a time, so a run that is recorded while the command is working may be left for the next report. If a list changes size between two of its pages, the command stops, and can be run again.
+- The runs are read one requirement at a time, so a run that is recorded while the command is working may be left for the next report. A list of more than one page is read twice. If it changes size between two pages, or the two readings differ, the command stops, and can be run again.
 - In the CSV files, a cell that a spreadsheet could run as a formula or take for a number, such as the id `3.10` or `E7`, begins with a `'`.
 - A child that isn't in the edition, a link to a procedure that isn't on the test server, and a breakdown that goes in a circle are gaps, so the rest of the edition can still be reported on.
 - A procedure with no pass that counts gets one gap. It cites the open failure if there is one, and otherwise the pass that came nearest to counting. From the nearest, that's one that's misdated, outdated, against newer wording, against unrecorded wording, on unrecorded hardware or on other hardware, and the latest of its kind.

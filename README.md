@@ -37,7 +37,7 @@ FOLDER has to be new, so an earlier report is never replaced. It appears whole o
 NOTES.md has the details, and the questions that the spec left open.
 
 ## What the servers have to answer
-All calls are GETs that return JSON. A list comes in pages, as `{"total": 120, "items": [...]}`, where `total` counts the whole list and `offset` is the number of items to skip. The server chooses the size of a page, up to 16 MiB. Ids are unique within a list, and a server mustn't remove an item while its list is being read. demo/brake-unit.json has examples of each item.
+All calls are GETs that return JSON. A list comes in pages, as `{"total": 120, "items": [...]}`, where `total` counts the whole list and `offset` is the number of items to skip. The server chooses the size of a page, up to 16 MiB. Ids are unique within a list, and its order stays the same from call to call. A list of more than one page is read twice, to see that it didn't change. demo/brake-unit.json has examples of each item.
 
 | Server | Path | Fields |
 |-|-|-|
@@ -61,12 +61,12 @@ These are proved of the report's rows, for any requirements, approvals and runs 
 - The unlinked tests are exactly the procedures that no requirement links.
 
 These are proved of the way in and the way out:
-- Each list that's used has every page that was read for it, in its place, and nothing else. No report is made once a call has failed for good. Asking for the right address, and reading the JSON, are only tested.
+- Each list that's used has every page of one reading, in its place, and nothing else. No report is made once a call has failed for good. Asking for the right address, and reading the JSON, are only tested.
 - The report is made from all of the requirements and procedures that were read, and each requirement gets all of its approvals. Carrying the runs from the eight parallel calls to their requirements is only tested.
 - Runs are judged for the hardware that was asked for, at the clock's time once they've all been read. The clock itself is trusted.
 - The evidence table has each row's id and status, and the table of gaps has one line for each gap. Their other words, the summary, and writing the tables as CSV and HTML are only tested.
 - After a report is saved, the exit code is 0 if it has no gaps, and 1 if it has. If reading or saving fails, it's neither. Which of 2, 3 and 4 it is, and that the folder is whole or absent, are only tested.
 
-These are checked on every run, which stops if one is false: the edition is frozen, each list has as many items as each of its pages counts, no id is in a list twice, and each run is about the requirement that was asked for. That a server counts its records rightly, and doesn't swap one for another between two pages, can't be checked this way.
+These are checked on every run, which stops if one is false: the edition is frozen, each list has as many items as each of its pages counts, no id is in a list twice, a list of several pages is the same when it's read again, and each run is about the requirement that was asked for. That this catches a list that's edited between two pages is only tested. A server is trusted to count all of its records.
 
 The tests compare the saved statuses, gaps and citations with a slow model, both directly and through fake servers. They run the command through server failures, kills and power cuts, and run the built program on 30,000 requirements, a third of them in one chain and a third in one circle.

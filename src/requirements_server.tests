@@ -15,8 +15,8 @@ fn page(total: Size, take items: List<Requirement>) -> web.SendResult {
 }
 
 test "a frozen edition is read to its end" {
-  expect requirements_from([frozen(), page(2, [requirement("A")]), page(2, [requirement("B")])])
-    == [requirement("A"), requirement("B")]
+  pages: List<web.SendResult> = [page(2, [requirement("A")]), page(2, [requirement("B")])]
+  expect requirements_from([frozen()] + pages + pages) == [requirement("A"), requirement("B")]
 }
 
 test "an edition that's missing, not frozen or empty is refused" {

@@ -35,9 +35,8 @@ pub BrokenList is Shown {
 // A claim can't name the calls of a parameter, so each page is asked for through this.
 fn ask<T: Owned, E>(offset: Int, page_at: fn(Int) -> Page<T> fails E) -> Page<T> { page_at(offset) }
 
-// Returns a whole list or fails, since a record that went missing could be a failed run.
-// `page_at` is given the number of items to skip.
-pub fn whole_list<T: Owned, E>(id_of: fn(T) -> Id, page_at: fn(Int) -> Page<T> fails E) -> List<T> {
+// Reads a list's pages once, from the first to the last.
+fn read_through<T: Owned, E>(id_of: fn(T) -> Id, page_at: fn(Int) -> Page<T> fails E) -> List<T> {
   claim if succeeds { result.all_distinct(id_of) }
 
   // The list is as long as every page says, and has each page at the place that was asked for.
@@ -73,5 +72,29 @@ pub fn whole_list<T: Owned, E>(id_of: fn(T) -> Id, page_at: fn(Int) -> Page<T> f
     if not seen.add(id_of(item)) { fail BrokenList.repeated(id_of(item)) }
   }
 
+  items
+}
+
+// Returns a whole list or fails, since a record that went missing could be a failed run.
+// `page_at` is given the number of items to skip.
+pub fn whole_list<T: Owned + Equal, E>(
+  id_of: fn(T) -> Id,
+  page_at: fn(Int) -> Page<T> fails E,
+) -> List<T> {
+  claim if succeeds { result.all_distinct(id_of) }
+  claim if succeeds { read_through never failed }
+  claim if succeeds {
+    any read_through<T> returned list { identical(result, list) }
+  }
+
+  var pages = 0
+  items = read_through(id_of, offset => {
+    pages += 1
+    page_at(offset)
+  })
+
+  // If one item is removed and another added between two pages, the total stays the same and a
+  // third can be skipped. Only a second reading shows that, by lacking the one that was removed.
+  if pages > 1 and read_through(id_of, page_at) != items { fail BrokenList.changed }
   items
 }

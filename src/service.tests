@@ -35,6 +35,14 @@ test "a list that's short, long, changing or repeated is refused" {
   expect list_from([page(2, ["a"]), page(2, ["a"])]) fails :repeated("a")
 }
 
+test "a list of one page is read once, and a longer one has to be the same twice" {
+  expect list_from([page(2, ["a", "b"])]) == ["a", "b"]
+
+  pages: List<Page<Id>> = [page(2, ["a"]), page(2, ["b"])]
+  expect list_from(pages + pages) == ["a", "b"]
+  expect list_from(pages + [page(2, ["a"]), page(2, ["c"])]) fails :changed
+}
+
 const sample_run = `
   {"id":"T1","procedure":"P1","requirement":"R1","revision":3,"hardware":"CFG-B",
   "outcome":"failed","finished_at":"2027-01-05T10:00:00+01:00","operator":"Sam"}
