@@ -230,6 +230,15 @@ test "if any list can't be read, there's no report" {
   })
 }
 
+test "a refused token can be told from a wrong address" {
+  with_servers(() => {
+    set_peer_behavior("tests", Behavior { path: "/runs", response: :status(401) })
+    expect_refusal(command, 3, "401")
+    set_peer_behavior("tests", Behavior { path: "/runs", response: :status(404) })
+    expect_refusal(command, 3, "404")
+  })
+}
+
 test "a no-break space can't move a failure to other hardware" {
   Peers.requirements = [requirement("R1", procedures: ["P1"])]
   failure = json.encode(samples.run(:failed, 2)).replace("CFG-B", "CFG-B\u{a0}")
