@@ -35,7 +35,8 @@ table Cause   | exit_code: u8 {
   saving      | 4
 }
 
-fn unreadable(what: Str, why: Str) -> Failure {
+// As a LogLine, an error gives its details, such as the status that a server sent.
+fn unreadable(what: Str, why: LogLine) -> Failure {
   Failure { cause: :server, message: "can't read {what}: {why}" }
 }
 
