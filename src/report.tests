@@ -29,6 +29,19 @@ test "a spreadsheet can't run a cell, change an id or find an extra row" {
     == [["'3.10", "not satisfied", "1", "'{text}", "", "", "ED-7", "CFG-B"]]
 }
 
+// Returns the ten cells of a report in which everything that has an id has this one.
+fn saved_as(id: Id) -> List<Text> {
+  subject = Dossier { requirement: samples.requirement(id, [id]), approvals: [], runs: [] }
+  report = Report(id, Target { ..target(), hardware: id }, [subject], [Procedure { id, title: "" }])
+  ["evidence", "gaps", "unlinked-tests"]
+    .flat_map(name => csv.rows(report.file("{name}.csv"), ',')[1])
+    .filter(cell => cell.trim_prefix("'") == id)
+}
+
+test "a spreadsheet can't turn the id DEC-1 into a date" {
+  expect saved_as("DEC-1") == List<Text>.filled(10, "'DEC-1")
+}
+
 test "the page has all three tables, flags what isn't satisfied, and escapes the servers' text" {
   untested = Requirement { ..samples.requirement("R2"), text: "<script>a < b</script>" }
   html = report_on([
