@@ -1,3 +1,4 @@
+import time
 import ./model { World }
 import ./records { Requirement }
 import ./samples { dossier, run, target }
@@ -40,6 +41,20 @@ fn saved_as(id: Id) -> List<Text> {
 
 test "a spreadsheet can't turn the id DEC-1 into a date" {
   expect saved_as("DEC-1") == List<Text>.filled(10, "'DEC-1")
+}
+
+test "every way to write a month with a number is marked" {
+  month = each(time.month_names)
+  for word in [month.first_bytes(3).upper_ascii(), month.first_bytes(4).lower_ascii(), copy month] {
+    for id in ["{word}-1", "{word}12", "{word} 2024", "{word}/3", "3-{word}", "1-{word}-24"] {
+      expect saved_as(id) == List<Text>.filled(10, "'{id}")
+    }
+  }
+}
+
+test "an id that only resembles a date is left as it is" {
+  id = each("BRK-1", "DECK-1", "DE-1", "SEP-REQ-1", "MAY", "12")
+  expect saved_as(id) == List<Text>.filled(10, id)
 }
 
 test "the page has all three tables, flags what isn't satisfied, and escapes the servers' text" {
