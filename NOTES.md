@@ -26,6 +26,6 @@ SPEC.md is a brief, so these were decided here. Where in doubt, the choice repor
 - Ids, including those of hardware configurations, are compared exactly, so `cfg-b` isn't `CFG-B`.
 - An id is refused, and no report is made, if it's blank, starts or ends with a space, or has a character that can't be seen, such as a tab, a no-break space or a zero-width space. An approver's name only needs one character that can be seen.
 - The runs are read one requirement at a time, so a run that is recorded while the command is working may be left for the next report. A list of more than one page is read twice. If it changes size between two pages, or the two readings differ, the command stops, and can be run again.
-- In the CSV files, a cell that a spreadsheet could run as a formula or take for a number, such as the id `3.10` or `E7`, begins with a `'`.
+- In the CSV files, a cell that a spreadsheet could run as a formula or take for a number or a date, such as the id `3.10`, `E7` or `DEC-1`, begins with a `'`. Only English months are looked for.
 - A child that isn't in the edition, a link to a procedure that isn't on the test server, and a breakdown that goes in a circle are gaps, so the rest of the edition can still be reported on.
 - A procedure with no pass that counts gets one gap. It cites the open failure if there is one, and otherwise the pass that came nearest to counting. From the nearest, that's one that's misdated, outdated, against newer wording, against unrecorded wording, on unrecorded hardware or on other hardware, and the latest of its kind.

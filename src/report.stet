@@ -1,5 +1,6 @@
 // The report on one edition and one hardware configuration, and the files that it's saved as.
 import csv
+import time
 import ./matrix { Row }
 import ./page
 import ./records { Dossier, Id, Procedure, Target }
@@ -37,14 +38,24 @@ pub fn Report.summary(self) -> Text {
   "Edition {@edition} on {@target.hardware}: {satisfied} of {total} satisfied, {gaps}, {unlinked}."
 }
 
+// A spreadsheet would turn the id 3.10 into 3.1, which :words prevents, and DEC-1 into a date,
+// which takes :codes. That marks any cell with a digit, so it's kept for those whose letters are a
+// month.
+fn format_of(cell: Str) -> csv.ColumnFormat {
+  letters = cell.bytes.filter(byte => byte.is_letter())
+  is_month = letters.size >= 3
+    and time.month_names.any(month => letters.equals_no_case_ascii(month.first_bytes(letters.size)))
+  if is_month { :codes } else { :words }
+}
+
 // Each line says what it's about, because a spreadsheet's rows get copied into other documents.
 fn Report.csv_of(self, table: Table) -> Text {
-  header = table.columns + ["Edition", "Hardware"]
-
-  // Without :words, a spreadsheet would turn the id 3.10 into 3.1.
-  var writer = csv.Writer.for_people(',', List.filled(header.size, csv.ColumnFormat.words))
-  writer.write_row(header)
-  for cells in table.rows { writer.write_row(cells + [@edition, @target.hardware]) }
+  var writer = csv.Writer.for_people(',')
+  writer.write_row(table.columns + ["Edition", "Hardware"])
+  for row in table.rows {
+    cells = row + [@edition, @target.hardware]
+    writer.write_row_with_nulls(cells, [], kinds: cells.map(cell => format_of(cell)))
+  }
 
   "\u{feff}{writer.take_text()}"  // Excel needs this mark to read UTF-8.
 }
