@@ -4,11 +4,14 @@
 SPEC.md is a brief, so these were decided here. Where in doubt, the choice reports a gap rather than hiding one.
 
 1. **What do the two servers speak?** SPEC.md names no product, so the program has a small JSON API of its own. A real server will need an adapter, or a change to the two modules that call it.
-2. **Which failures are applicable?** One on the chosen hardware, against the edition's wording or any wording back to the oldest approved one. A failure that doesn't record its hardware or its wording is taken to match. It needn't come from a linked procedure. A failure against other wording, or on other hardware, is set aside.
+2. **Which failures are applicable?** One on the chosen hardware, against the edition's wording or any wording back to the oldest approved one. A failure that doesn't record its hardware or its wording is taken to match. It needn't come from a linked procedure. A failure against other wording, or on other hardware, is set aside, and the report doesn't mention it. That includes a later failure against newer wording, even if an approval carries the edition's wording over to it.
 3. **What clears a failure?** Only a strictly later pass of the same procedure, which has to count. A pass against approved older wording will do. The requirement's other procedures don't have to be run again.
 4. **What does an approval cover?** All runs of one requirement at one older revision, for one later revision. Approvals don't chain: 1 to 2 and 2 to 3 don't make 1 to 3.
 5. **Does one procedure's pass satisfy a requirement that links several?** No. Each needs a pass, and that goes for a parent's own procedures too.
 6. **Which tests "support no requirement"?** The procedures on the test server that no requirement of this edition links. A linked procedure that has no usable pass is a gap instead.
+7. **Can hardware be misspelled on the test server?** It's taken that it can't, since there's no list of configurations to check against. If it can, a failure on `cfg-b`, `CFG B` or `unknown` is set aside as being on other hardware, and an earlier pass on `CFG-B` still satisfies the requirement, with no warning. The alternative is to be given that list, and to treat any other name as unrecorded.
+8. **Does the wording in evidence.csv have to be exact?** Safety in a spreadsheet was put first. So a `=`, `@`, `+` or `-` straight after a line break, a tab, a comma or a semicolon can get a `'` before it, and a bulleted line reads `'- start`. report.html has no such marks. An xlsx file would be both safe and exact.
+9. **Do the servers limit the rate of calls?** It's taken that one which does sends Retry-After, which is obeyed. Without it, the four tries are used up within a second, so a large edition can stop with exit code 3 every time. The alternative is a setting for the rate.
 
 ## Rules that must always hold
 1. Every requirement in the edition has exactly one row.

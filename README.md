@@ -28,6 +28,7 @@ FOLDER has to be new, so an earlier report is never replaced. It appears whole o
 | 2 | An argument or a setting is wrong, FOLDER exists, or the edition is unknown, empty or not frozen |
 | 3 | A server couldn't be read, or sent something invalid or incomplete |
 | 4 | The report couldn't be saved |
+| 101 | The report is saved but its summary couldn't be printed, or the program has a bug |
 
 ## When a requirement is satisfied
 - It has at least one child or linked procedure, and all of its children are satisfied.
@@ -47,10 +48,10 @@ All calls are GETs that return JSON. A list comes in pages, as `{"total": 120, "
 | Tests | `/procedures?offset=N` | `id`, `title` |
 | Tests | `/runs?requirement=ID&offset=N` | `id`, `procedure`, `requirement`, `revision`, `hardware`, `outcome`, `finished_at` |
 
-A revision is a whole number that rises with each rewording. An outcome is `passed`, `failed` or `voided`, and a time is in RFC 3339. A run's `revision` and `hardware` may be null or absent, and every other field is required. Other fields are ignored. A call gets 30 seconds and up to four tries, and eight are made at a time.
+A revision is a whole number that rises with each rewording. An outcome is `passed`, `failed` or `voided`, and a time is in RFC 3339. A run's `revision` and `hardware` may be null or absent, and every other field is required. An id can't be blank, be padded or have an invisible character. Other fields are ignored. A call gets 30 seconds and up to four tries, and eight are made at a time.
 
 ## What's proved and what's tested
-These are proved of the report's rows, for any requirements, approvals and runs that it's given:
+These are proved of the report's rows, for any requirements, approvals and runs that it's given. They take each id as it's spelled, so a failure on `cfg-b` isn't a failure on `CFG-B`.
 - Each requirement has exactly one row.
 - A requirement is satisfied only if it meets all three conditions above. If it meets them, it's satisfied unless it was found to be on a circle.
 - Every way down from a satisfied requirement ends at one that has passed on this hardware, so nothing on a circle is ever satisfied. That the gap for a circle goes to all of its members, and to no others, is only tested.
@@ -65,8 +66,8 @@ These are proved of the way in and the way out:
 - The report is made from all of the requirements and procedures that were read, and each requirement gets all of its approvals. Carrying the runs from the eight parallel calls to their requirements is only tested.
 - Runs are judged for the hardware that was asked for, at the clock's time once they've all been read. The clock itself is trusted.
 - The evidence table has each row's id and status, and the table of gaps has one line for each gap. Their other words, the summary, and writing the tables as CSV and HTML are only tested.
-- After a report is saved, the exit code is 0 if it has no gaps, and 1 if it has. If reading or saving fails, it's neither. Which of 2, 3 and 4 it is, and that the folder is whole or absent, are only tested.
+- Once a report is saved and its summary printed, the exit code is 0 if it has no gaps, and 1 if it has. If reading or saving fails, it's neither. Which of 2, 3 and 4 it is, and that the folder is whole or absent, are only tested.
 
-These are checked on every run, which stops if one is false: the edition is frozen, each list has as many items as each of its pages counts, no id is in a list twice, a list of several pages is the same when it's read again, and each run is about the requirement that was asked for. That this catches a list that's edited between two pages is only tested. A server is trusted to count all of its records.
+These are checked on every run, which stops if one is false: the edition is frozen, each list has as many items as each of its pages counts, no id is blank or has an invisible character, no id is in a list twice, a list of several pages is the same when it's read again, and each run is about the requirement that was asked for. That this catches a list that's edited between two pages is only tested. A server is trusted to count all of its records.
 
 The tests compare the saved statuses, gaps and citations with a slow model, both directly and through fake servers. They run the command through server failures, kills and power cuts, and run the built program on 30,000 requirements, a third of them in one chain and a third in one circle.
