@@ -8,7 +8,7 @@ import server/scenarios {
 import time
 import ./fake_servers { FakeServers }
 import ./model { World }
-import ./records { Approval, Procedure, Run }
+import ./records { Approval, Outcome, Procedure, Requirement, Revision, Run }
 import ./samples { approval, requirement }
 
 // R1 has an approved pass. The failure of R2 is on the second page of its runs.
@@ -43,11 +43,13 @@ fn with_servers(scene: fn()) {
   scenarios.run(main, autostart: false, settings: variables, scene)
 }
 
-// Returns the first two cells of each row of a saved table.
-fn saved(name: Str) -> List<Text> {
+fn saved_rows(name: Str) -> List<List<Text>> {
   text = read_file("report/{name}.csv") else panic("{name} wasn't saved")
-  csv.rows(text, ',')[1..].map(cells => "{cells[0]}: {cells[1]}")
+  copy csv.rows(text, ',')[1..]
 }
+
+// Returns the first two cells of each row of a saved table.
+fn saved(name: Str) -> List<Text> { saved_rows(name).map(cells => "{cells[0]}: {cells[1]}") }
 
 fn expect_right_report() {
   expect saved("evidence") == ["TOP: not satisfied", "R1: satisfied", "R2 & co/x: not satisfied"]
@@ -196,6 +198,18 @@ test "a mistake in the request exits with 2" {
   })
 }
 
+test "the chosen hardware may have a space or a dash in it, but none that can't be seen" {
+  (hardware, message) = each(
+    ("cfg b", "REQUIREMENTS_URL"),
+    ("CFG\u{2013}B", "REQUIREMENTS_URL"),
+    ("CFG\u{a0}B", "invisible"),
+    ("CFG-B ", "padded"),
+  )
+  scenarios.run(main, autostart: false, () => {
+    expect_refusal("ED --hardware '{hardware}' --out report", 2, message)
+  })
+}
+
 test "an earlier report is never replaced" {
   with_servers(() => {
     write_file("report/gaps.csv", "signed")
@@ -313,4 +327,69 @@ test "two runs at once never mix their files" {
       expect csv.rows(text, ',')[1].last() == hardware
     }
   })
+}
+
+// ## An edition with one requirement, R, which links one procedure, P
+
+// Returns run T1 for January 2026, T2 for February and so on.
+fn run_in(month: Int, outcome: Outcome, revision: Revision? = 1, hardware: Id = "CFG-B") -> Run {
+  date = time.Date.of(2026, month, 1) else panic("there's no such month")
+  finished_at = date.start_of_day()
+  Run { id: "T{month}", procedure: "P", requirement: "R", revision, hardware, outcome, finished_at }
+}
+
+// Each older revision of R is approved for this one.
+fn serve_one(revision: Revision, runs: List<Run>) {
+  Peers.requirements = [Requirement { ..requirement("R", procedures: ["P"]), revision }]
+  Peers.procedures = [Procedure { id: "P", title: "Bench" }]
+  Peers.runs = runs
+  Peers.approvals = []
+  for older in 1..revision {
+    Peers.approvals.push(Approval { ..approval(older, revision), id: "A{older}", requirement: "R" })
+  }
+}
+
+fn expect_satisfied(evidence: Str) {
+  with_servers(() => {
+    stdout = "Edition ED-7 on CFG-B: 1 of 1 satisfied, 0 gaps, 0 unlinked tests.\n"
+    expect run_command(command) == CommandResult { stdout }
+    expect saved_rows("evidence")[0][5] == evidence
+  })
+}
+
+fn expect_failed(detail: Str) {
+  with_servers(() => {
+    stdout = "Edition ED-7 on CFG-B: 0 of 1 satisfied, 1 gap, 0 unlinked tests.\n"
+    expect run_command(command) == CommandResult { exit_code: 1, stdout }
+    expect saved_rows("evidence")[0][5].is_empty()
+    expect saved_rows("gaps") == [["R", "failed", detail, "ED-7", "CFG-B"]]
+  })
+}
+
+test "a failure on misspelled hardware overrides a pass, and is shown as it was spelled" {
+  hardware: Id = each("cfg-b", "CFG B", "CFG_B", "CFGB", "CFG\u{2013}B")
+  serve_one(1, [run_in(1, :passed), run_in(2, :failed, hardware: hardware)])
+  expect_failed(
+    "run T2 of P failed at 2026-02-01T00:00:00Z against revision 1 on {hardware},"
+      + " and no later pass of P counts"
+  )
+}
+
+test "a failure on any other name is set aside" {
+  hardware: Id = each("CFG-A", "CFG-B2", "CFG.B", "unknown")
+  serve_one(1, [run_in(1, :passed), run_in(2, :failed, hardware: hardware)])
+  expect_satisfied("run T1 of P passed at 2026-01-01T00:00:00Z against revision 1 on CFG-B")
+}
+
+test "a failure on misspelled hardware is cleared only by a pass on the exact name" {
+  retest = run_in(3, :passed, hardware: each("CFG-B", "cfg-b"))
+  serve_one(1, [run_in(1, :passed), run_in(2, :failed, hardware: "cfg-b"), retest])
+  if retest.hardware == "CFG-B" {
+    expect_satisfied("run T3 of P passed at 2026-03-01T00:00:00Z against revision 1 on CFG-B")
+  } else {
+    expect_failed(
+      "run T2 of P failed at 2026-02-01T00:00:00Z against revision 1 on cfg-b,"
+        + " and no later pass of P counts"
+    )
+  }
 }
