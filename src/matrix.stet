@@ -2,7 +2,7 @@
 import ./breakdown
 import ./evidence { Evidence, Gap }
 import ./promises
-import ./records { Dossier, Id, Procedure, Requirement, Target }
+import ./records { Dossier, Id, Procedure, Requirement, Target, looks_alike }
 
 pub data Row { requirement: Requirement, evidence: List<Evidence>, gaps: List<Gap> }
 
@@ -196,12 +196,14 @@ pub fn rows(dossiers: [Dossier], catalog: Set<Id>, target: Target) -> List<Row> 
     }
   }
 
-  // The harm: a requirement is signed off though it failed on this hardware and never passed since.
+  // The harm: a requirement is signed off though it failed on this hardware, or on a name that
+  // looks like it, and has never passed since on the exact name.
   claim every i, row in result {
     every failure in dossiers[i].runs {
       if row.is_satisfied()
           and failure.outcome is :failed
-          and failure.hardware == target.hardware
+          and failure.hardware is some(name)
+          and (name == target.hardware or looks_alike(name, target.hardware))
           and failure.revision == row.requirement.revision {
         any retest in dossiers[i].runs {
           retest.outcome is :passed

@@ -8,7 +8,7 @@ pub type Name = a | b | c | d
 pub type Test = p | q | unlisted
 pub type Wording = Int where 0 <= it <= 3
 pub type Day = Int where 98 <= it <= 101
-pub type Rig = right | wrong
+pub type Rig = right | misspelled | wrong
 
 pub data Entry { children: List<Name>, tests: List<Test> }
 pub data Waiver { of: Name, from: Wording, to: Wording }
@@ -62,6 +62,7 @@ pub fn World.runs(self, now: Moment) -> List<Run> {
     hardware: Id? = match trial.rig {
       none => none
       some(:right) => "CFG-B"
+      some(:misspelled) => "cfg_b"
       some(:wrong) => "CFG-A"
     }
 
@@ -131,7 +132,7 @@ fn World.leads_to(self, from: Name, to: Name, steps: Int) -> Bool {
 
 // How far a pass that doesn't count is from counting, and the kind of gap that it leaves.
 fn World.miss(self, pass: Trial) -> (Int, Text) {
-  if pass.rig == :wrong { return (6, "wrong hardware") }
+  if pass.rig is some(:misspelled | :wrong) { return (6, "wrong hardware") }
   if pass.rig is none { return (5, "wrong hardware") }
   wording = pass.wording else return (4, "wrong wording")
   if wording > current { return (3, "wrong wording") }

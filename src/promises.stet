@@ -1,7 +1,8 @@
-// The rules in NOTES.md, as terms for claims. They share no code with what they judge.
+// The rules in NOTES.md, as terms for claims. They share no code with what they judge, apart from
+// `looks_alike`, which is only tested.
 import ./coverage { Objection }
 import ./evidence { Evidence, Gap }
-import ./records { Approval, Dossier, Id, Run, Target }
+import ./records { Approval, Dossier, Id, Run, Target, looks_alike }
 
 pub spec fn is_approved(dossier: Dossier, revision: Int) -> Bool {
   any approval in dossier.approvals {
@@ -21,6 +22,7 @@ pub spec fn is_valid_pass(dossier: Dossier, run: Run, target: Target) -> Bool {
 }
 
 // A failure applies unless its record shows that it was about other hardware or other wording.
+// A name that looks like the chosen one doesn't show that.
 pub spec fn is_applicable_failure(dossier: Dossier, run: Run, target: Target) -> Bool {
   current = dossier.requirement.revision
   is_in_range = match run.revision {
@@ -31,7 +33,8 @@ pub spec fn is_applicable_failure(dossier: Dossier, run: Run, target: Target) ->
   }
 
   run.outcome is :failed
-    and (run.hardware is none or run.hardware == target.hardware)
+    and (run.hardware is none
+      or (run.hardware is some(name) and looks_alike(name, target.hardware)))
     and is_in_range
 }
 

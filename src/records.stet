@@ -13,6 +13,15 @@ pub type Id = Text
     it.chars.all(c => c == ' ' or is_visible(c)),
     "can't have an invisible character or an odd space"
 
+fn is_separator(c: Char) -> Bool { c is ' ' | '_' | '-' | '\u{2010}'..='\u{2015}' | '\u{2212}' }
+
+fn bare_spelling(name: Id) -> List<Char> {
+  name.lower_ascii().chars.filter(c => not is_separator(c))
+}
+
+// Whether one name of hardware could be the other, typed with different capitals or separators.
+pub fn looks_alike(a: Id, b: Id) -> Bool { bare_spelling(a) == bare_spelling(b) }
+
 // A person's name is only shown, and may be spelled with invisible characters.
 pub type Name = Text where it.chars.any(is_visible), "can't be blank"
 

@@ -53,3 +53,36 @@ test "an approver's name has something to read" {
     expect is_read(samples.approval(2, 3), "Ines Roy", name)
   }
 }
+
+// Returns each character that an id can have inside it.
+fn id_chars() -> List<Char> {
+  List
+    .filled_by(0x110000, code => u32(code))
+    .filter_map(code => Char.of(code))
+    .filter(c => c == ' ' or is_visible(c))
+}
+
+test "only spaces, underscores, hyphens and dashes are left out of a name" {
+  expect id_chars().filter(c => looks_alike("A{c}1", "A1"))
+    == " -_\u{2010}\u{2011}\u{2012}\u{2013}\u{2014}\u{2015}\u{2212}".char_list()
+}
+
+test "only the case of A to Z is ignored" {
+  letters =
+    "0123456789ABCDEFGHIJKLMNOPQRSTUVWXYZabcdefghijklmnopqrstuvwxyz.Ééßİı\u{212a}".char_list()
+  for at, a in letters {
+    for other_at, b in letters {
+      is_pair = 10 <= min(at, other_at) < 36 and (at - other_at).abs() == 26
+      expect looks_alike("{a}", "{b}") == (a == b or is_pair)
+    }
+  }
+}
+
+test "either name may have any number of separators, but the rest has to match in order" {
+  alike: List<Id> = ["CFG-B", "cfgb", "-C_f g \u{2014} B_", "Cfg--\u{2212}b"]
+  name = each(alike)
+  expect alike.all(other => looks_alike(name, other))
+
+  other: Id = each("CFG", "CFG-B2", "CFG-BB", "XCFG-B", "B-CFG", "CFG.B", "-")
+  expect not looks_alike(name, other) and not looks_alike(other, name)
+}
