@@ -35,6 +35,10 @@ FOLDER has to be new, so an earlier report is never replaced. It appears whole o
 - Each linked procedure is on the test server and has a pass that counts. That's one on the chosen hardware, against the edition's wording or an approved older one.
 - Each applicable failure has been followed by such a pass of the same procedure.
 
+A failure also applies if its hardware looks like the chosen one. Two names look alike if they're equal once the case of A to Z is ignored, and spaces, underscores, hyphens and dashes (U+002D, U+2010 to U+2015, and U+2212) are left out. So a failure on `cfg-b` or `CFG B` is a failure on `CFG-B`. A pass needs the exact name: one on `cfg-b` is `wrong hardware`, and clears nothing.
+
+**No other misspelling is noticed.** A failure on `CFG.B` or `unknown` is on other hardware, so it's set aside with no warning, and an earlier pass on `CFG-B` stands.
+
 NOTES.md has the details, and the questions that the spec left open.
 
 ## What the servers have to answer
@@ -51,11 +55,11 @@ All calls are GETs that return JSON. A list comes in pages, as `{"total": 120, "
 A revision is a whole number that rises with each rewording. An outcome is `passed`, `failed` or `voided`, and a time is in RFC 3339. A run's `revision` and `hardware` may be null or absent, and every other field is required. An id can't be blank, be padded or have an invisible character. Other fields are ignored. A call gets 30 seconds and up to four tries, and eight are made at a time.
 
 ## What's proved and what's tested
-These are proved of the report's rows, for any requirements, approvals and runs that it's given. They take each id as it's spelled, so a failure on `cfg-b` isn't a failure on `CFG-B`.
+These are proved of the report's rows, for any requirements, approvals and runs that it's given. Which names of hardware look alike is only tested.
 - Each requirement has exactly one row.
 - A requirement is satisfied only if it meets all three conditions above. If it meets them, it's satisfied unless it was found to be on a circle.
 - Every way down from a satisfied requirement ends at one that has passed on this hardware, so nothing on a circle is ever satisfied. That the gap for a circle goes to all of its members, and to no others, is only tested.
-- A requirement that failed on this hardware and this wording is never satisfied without a later pass on this hardware.
+- A requirement that failed against this wording, on this hardware or a name that looks like it, is never satisfied without a later pass on the exact name.
 - A row cites a pass for each linked procedure that's passing. It cites only linked passes that count, and that no applicable failure of the same procedure has overridden.
 - A pass against older wording is cited with an approval from that very wording to the edition's. A pass against the edition's wording is cited with none.
 - The records bear out each gap, apart from a circle. For instance, a pass that's rejected for its hardware was on other hardware or recorded none, and a failure that's cited applies and hasn't been cleared. That every reason is listed, that a gap cites the nearest miss, and the words for each kind of gap are only tested.

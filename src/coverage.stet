@@ -1,6 +1,6 @@
 // Decides whether a run covered the wording and the hardware that are being certified.
 import ./promises
-import ./records { Approval, Dossier, Revision, Run, Target }
+import ./records { Approval, Dossier, Revision, Run, Target, looks_alike }
 
 // Why a pass doesn't count. The nearest misses come first.
 pub type Objection =
@@ -49,7 +49,7 @@ pub fn is_applicable_failure(dossier: Dossier, run: Run, target: Target) -> Bool
   claim if run.outcome is :failed and objection(dossier, run, target) is none { result }
 
   if run.outcome is not :failed { return false }
-  if run.hardware is some(hardware) and hardware != target.hardware { return false }
+  if run.hardware is some(name) and not looks_alike(name, target.hardware) { return false }
 
   current = dossier.requirement.revision
   tested = run.revision else return true
