@@ -393,3 +393,43 @@ test "a failure on misspelled hardware is cleared only by a pass on the exact na
     )
   }
 }
+
+test "a pass against older wording doesn't clear a failure, and the gap names both" {
+  (revision, wording) = each((some(2), "revision 2"), (none, "unrecorded wording"))
+  serve_one(2, [run_in(1, :failed, revision), run_in(2, :passed, 1)])
+  expect_failed(
+    "run T1 of P failed at 2026-01-01T00:00:00Z against {wording} on CFG-B,"
+      + " and run T2 of P passed at 2026-02-01T00:00:00Z against revision 1 on CFG-B,"
+      + " but that's older wording"
+  )
+}
+
+test "an approved pass clears a failure against the same wording" {
+  serve_one(2, [run_in(1, :failed, 1), run_in(2, :passed, 1)])
+  expect_satisfied(
+    "run T2 of P passed at 2026-02-01T00:00:00Z against revision 1 on CFG-B,"
+      + " approved by Ines Roy in A1"
+  )
+}
+
+test "a failure stays open when a later one against older wording is cleared" {
+  serve_one(3, [run_in(1, :failed, 2), run_in(2, :failed, 1), run_in(3, :passed, 1)])
+  expect_failed(
+    "run T1 of P failed at 2026-01-01T00:00:00Z against revision 2 on CFG-B,"
+      + " and run T3 of P passed at 2026-03-01T00:00:00Z against revision 1 on CFG-B,"
+      + " but that's older wording"
+  )
+}
+
+test "a pass against the newest wording that failed clears every failure" {
+  serve_one(3, [
+    run_in(1, :failed, 2),
+    run_in(2, :failed, 1),
+    run_in(3, :passed, 1),
+    run_in(4, :passed, 2),
+  ])
+  expect_satisfied(
+    "run T4 of P passed at 2026-04-01T00:00:00Z against revision 2 on CFG-B,"
+      + " approved by Ines Roy in A2"
+  )
+}
