@@ -197,18 +197,41 @@ pub fn rows(dossiers: [Dossier], catalog: Set<Id>, target: Target) -> List<Row> 
   }
 
   // The harm: a requirement is signed off though it failed on this hardware, or on a name that
-  // looks like it, and has never passed since on the exact name.
+  // looks like it, and has never since passed this wording on the exact name.
   claim every i, row in result {
     every failure in dossiers[i].runs {
       if row.is_satisfied()
           and failure.outcome is :failed
           and failure.hardware is some(name)
           and (name == target.hardware or looks_alike(name, target.hardware))
-          and failure.revision == row.requirement.revision {
+          and (failure.revision is none or failure.revision == row.requirement.revision) {
         any retest in dossiers[i].runs {
           retest.outcome is :passed
             and retest.hardware == target.hardware
+            and retest.revision == row.requirement.revision
             and failure.finished_at < retest.finished_at <= target.now
+        }
+      }
+    }
+  }
+
+  // The harm: a pass is cited though its procedure failed a later wording, which it has never
+  // passed since. Wording that's newer than the edition's isn't being certified.
+  claim every i, row in result {
+    every shown in row.evidence {
+      every failure in dossiers[i].runs {
+        if failure.outcome is :failed
+            and failure.procedure == shown.pass.procedure
+            and failure.hardware == target.hardware
+            and (shown.pass.revision, failure.revision) is (some(cited), some(failed))
+            and cited <= failed <= row.requirement.revision {
+          any retest in dossiers[i].runs {
+            retest.outcome is :passed
+              and retest.procedure == failure.procedure
+              and retest.finished_at > failure.finished_at
+              and retest.revision is some(passed)
+              and passed >= failed
+          }
         }
       }
     }

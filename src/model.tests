@@ -30,6 +30,21 @@ pub fn World.with_every_test_passed(self) -> World {
   world
 }
 
+// Runs seldom clear each other by chance, so some worlds have only one procedure's history.
+pub data History { is_linked: Bool, approved: Set<Wording>, runs: List<(Wording?, Bool, Day)> }
+
+pub fn History.world(self) -> World {
+  entry = Entry { children: [], tests: if @is_linked { [:p] } else { [:q] } }
+  World {
+    entries: Map.of_pairs([(Name.a, entry)]),
+    waivers: @approved.keys().map(from => Waiver { of: :a, from, to: current }),
+    trials: @runs.map(((wording, has_passed, day)) => {
+      outcome: Outcome = if has_passed { :passed } else { :failed }
+      Trial { of: :a, by: :p, wording, rig: :right, outcome, day }
+    }),
+  }
+}
+
 // ## The records that the servers would keep
 
 pub fn procedures() -> List<Procedure> {
@@ -88,28 +103,32 @@ fn World.approved_wordings(self, name: Name) -> List<Wording> {
     + [current]
 }
 
-// Plays a procedure's runs in order, with failures last among those of the same day.
-fn World.last_word(self, name: Name, by: Test) -> Trial? {
-  approved = @approved_wordings(name)
-  oldest = approved.min() else current
+fn World.counts(self, trial: Trial) -> Bool {
+  trial.outcome is :passed
+    and trial.rig == :right
+    and trial.day <= today
+    and trial.wording is some(wording)
+    and @approved_wordings(trial.of).has(wording)
+}
 
-  var word: Trial? = none
+// Plays a procedure's runs in order, with failures last among those of the same day. Returns the
+// last failure that's left open, or else the last pass.
+fn World.last_word(self, name: Name, by: Test) -> Trial? {
+  oldest = @approved_wordings(name).min() else current
+
+  var open = List<Trial>(), last_pass: Trial? = none
   for trial in @trials.sorted_by(trial => (trial.day, trial.outcome is :failed)) {
     if trial.of != name or trial.by != by or trial.rig == :wrong { continue }
-    if trial.outcome is :failed and oldest <= (trial.wording else current) <= current {
-      word = trial
-    }
+    wording = trial.wording else current
+    if trial.outcome is :failed and oldest <= wording <= current { open.push(trial) }
 
-    if trial.outcome is :passed
-        and trial.rig == :right
-        and trial.day <= today
-        and trial.wording is some(wording)
-        and approved.has(wording) {
-      word = trial
+    if @counts(trial) {
+      last_pass = trial
+      open.retain(failure => (failure.wording else current) > wording)
     }
   }
 
-  word
+  open.last() else last_pass
 }
 
 fn World.is_satisfied(self, name: Name, above: [Name]) -> Bool {
@@ -139,8 +158,15 @@ fn World.miss(self, pass: Trial) -> (Int, Text) {
   if @approved_wordings(pass.of).has(wording) { (1, "misdated") } else { (2, "outdated") }
 }
 
-// `mention` is a part of the gap's details.
-data Gap { kind: Text, mention: Text }
+// `mention` and `older_pass` are parts of the gap's details.
+data Gap { kind: Text, mention: Text, older_pass: Text? = none }
+
+fn Gap.is_told_by(self, kind: Str, detail: Str) -> Bool {
+  kind == @kind
+    and detail.contains(@mention)
+    and detail.contains("older wording") == (@older_pass is not none)
+    and detail.contains(@older_pass else "")
+}
 
 fn mention_of(trial: Trial, now: Moment) -> Text {
   "of {trial.by.name} {trial.outcome.name} at {time.Timestamp.of(moment_of(trial.day, now))}"
@@ -153,7 +179,12 @@ fn World.test_gap(self, name: Name, by: Test, is_linked: Bool, now: Moment) -> G
 
   if @last_word(name, by) is some(word) {
     if word.outcome is :passed { return none }
-    return Gap { kind: "failed", mention: mention_of(word, now) }
+    older_pass = @trials
+      .filter(trial => trial.of == name and trial.by == by and trial.day > word.day)
+      .filter(trial => @counts(trial))
+      .max_by(trial => trial.day)
+      .map(trial => mention_of(trial, now))
+    return Gap { kind: "failed", mention: mention_of(word, now), older_pass }
   }
 
   if not is_linked { return none }
@@ -231,9 +262,7 @@ pub fn World.expect_tables(self, now: Moment, file: fn(Str) -> Text) {
     expected = @gaps(name, entry, now)
     lines = gaps.filter(line => line[0] == name.name)
     expect lines.map(line => line[1]).sorted() == expected.map(gap => gap.kind).sorted()
-    for gap in expected {
-      expect lines.any(line => line[1] == gap.kind and line[2].contains(gap.mention))
-    }
+    for gap in expected { expect lines.any(line => gap.is_told_by(line[1], line[2])) }
   }
 
   unlinked = [Test.p, :q].filter(by => @entries.all((_, entry) => not entry.tests.has(by)))

@@ -52,16 +52,28 @@ pub spec fn is_overridden(dossier: Dossier, pass: Run, target: Target) -> Bool {
   }
 }
 
-// Whether the procedure has an applicable failure that no strictly later valid pass has cleared.
+// Whether this is a strictly later valid pass of the procedure that failed.
+pub spec fn is_retest(dossier: Dossier, pass: Run, failure: Run, target: Target) -> Bool {
+  pass.procedure == failure.procedure
+    and is_valid_pass(dossier, pass, target)
+    and pass.finished_at > failure.finished_at
+}
+
+// A failure that doesn't record its wording is taken to be against the edition's.
+pub spec fn is_cleared(dossier: Dossier, failure: Run, target: Target) -> Bool {
+  any pass in dossier.runs {
+    is_retest(dossier, pass, failure, target)
+      and pass.revision is some(tested)
+      and tested >= (failure.revision else dossier.requirement.revision)
+  }
+}
+
+// Whether the procedure has an applicable failure that hasn't been cleared.
 pub spec fn has_open_failure(dossier: Dossier, procedure: Id, target: Target) -> Bool {
   any failure in dossier.runs {
     failure.procedure == procedure
       and is_applicable_failure(dossier, failure, target)
-      and not any retest in dossier.runs {
-        retest.procedure == procedure
-          and is_valid_pass(dossier, retest, target)
-          and retest.finished_at > failure.finished_at
-      }
+      and not is_cleared(dossier, failure, target)
   }
 }
 
@@ -69,11 +81,7 @@ pub spec fn has_open_failure(dossier: Dossier, procedure: Id, target: Target) ->
 pub spec fn is_open_failure(dossier: Dossier, failure: Run, target: Target) -> Bool {
   dossier.runs.has(failure)
     and is_applicable_failure(dossier, failure, target)
-    and every retest in dossier.runs {
-      if retest.procedure == failure.procedure and is_valid_pass(dossier, retest, target) {
-        retest.finished_at <= failure.finished_at
-      }
-    }
+    and not is_cleared(dossier, failure, target)
 }
 
 pub spec fn is_passing(dossier: Dossier, procedure: Id, catalog: Set<Id>, target: Target) -> Bool {
@@ -82,13 +90,14 @@ pub spec fn is_passing(dossier: Dossier, procedure: Id, catalog: Set<Id>, target
     and not has_open_failure(dossier, procedure, target)
 }
 
-// Whether this run may be cited for the requirement: it's on record, it's linked, it counts, and no
-// failure has overridden it.
+// Whether this run may be cited for the requirement: it's on record, it's linked, it counts, no
+// failure has overridden it, and no earlier one is still open.
 pub spec fn is_evidence(dossier: Dossier, pass: Run, target: Target) -> Bool {
   dossier.runs.has(pass)
     and dossier.requirement.procedures.has(pass.procedure)
     and is_valid_pass(dossier, pass, target)
     and not is_overridden(dossier, pass, target)
+    and not has_open_failure(dossier, pass.procedure, target)
 }
 
 // Whether this is what to cite beside the pass: nothing if it was against the edition's wording,

@@ -1,5 +1,5 @@
 import time
-import ./model { World }
+import ./model { History, World }
 import ./records { Requirement }
 import ./samples { dossier, run, target }
 
@@ -109,8 +109,7 @@ fn Report.expect_page_and_summary_match_tables(self) {
   expect @summary().contains(", {saved[2].size - 1} unlinked test") and html.contains(@summary())
 }
 
-test "the saved tables agree with the model" (generated: World, has_passed: Bool) {
-  world = if has_passed { generated.with_every_test_passed() } else { generated }
+fn expect_agreement(world: World) {
   now = target().now
   dossiers = world.requirements().map(requirement => Dossier {
     requirement,
@@ -122,4 +121,12 @@ test "the saved tables agree with the model" (generated: World, has_passed: Bool
   world.expect_tables(now, name => report.file(name))
   report.expect_page_and_summary_match_tables()
   expect report.has_gaps() == world.has_gaps()
+}
+
+test "the saved tables agree with the model" (generated: World, has_passed: Bool) {
+  expect_agreement(if has_passed { generated.with_every_test_passed() } else { generated })
+}
+
+test "one procedure's passes and failures come to what the model says" (history: History) {
+  expect_agreement(history.world())
 }
