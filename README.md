@@ -33,7 +33,7 @@ FOLDER has to be new, so an earlier report is never replaced. It appears whole o
 ## When a requirement is satisfied
 - It has at least one child or linked procedure, and all of its children are satisfied.
 - Each linked procedure is on the test server and has a pass that counts. That's one on the chosen hardware, against the edition's wording or an approved older one.
-- Each applicable failure has been followed by such a pass of the same procedure.
+- Each applicable failure has been cleared. That takes a later such pass of the same procedure, against wording that's at least as new as the failure's.
 
 A failure also applies if its hardware looks like the chosen one. Two names look alike if they're equal once the case of A to Z is ignored, and spaces, underscores, hyphens and dashes (U+002D, U+2010 to U+2015, and U+2212) are left out. So a failure on `cfg-b` or `CFG B` is a failure on `CFG-B`. A pass needs the exact name: one on `cfg-b` is `wrong hardware`, and clears nothing.
 
@@ -59,10 +59,10 @@ These are proved of the report's rows, for any requirements, approvals and runs 
 - Each requirement has exactly one row.
 - A requirement is satisfied only if it meets all three conditions above. If it meets them, it's satisfied unless it was found to be on a circle.
 - Every way down from a satisfied requirement ends at one that has passed on this hardware, so nothing on a circle is ever satisfied. That the gap for a circle goes to all of its members, and to no others, is only tested.
-- A requirement that failed against this wording, on this hardware or a name that looks like it, is never satisfied without a later pass on the exact name.
-- A row cites a pass for each linked procedure that's passing. It cites only linked passes that count, and that no applicable failure of the same procedure has overridden.
+- A requirement that failed against this wording or an unrecorded one, on this hardware or a name that looks like it, is never satisfied without a later pass against this wording on the exact name.
+- A row cites a pass for each linked procedure that's passing. It cites only linked passes that count, that no applicable failure has overridden, and whose procedure has no open failure.
 - A pass against older wording is cited with an approval from that very wording to the edition's. A pass against the edition's wording is cited with none.
-- The records bear out each gap, apart from a circle. For instance, a pass that's rejected for its hardware was on other hardware or recorded none, and a failure that's cited applies and hasn't been cleared. That every reason is listed, that a gap cites the nearest miss, and the words for each kind of gap are only tested.
+- The records bear out each gap, apart from a circle. For instance, a pass that's rejected for its hardware was on other hardware or recorded none, and a failure that's cited applies and is the latest of its procedure that hasn't been cleared. If any later pass counts, the latest is named with it, and was against older wording. That every reason is listed, that a gap cites the nearest miss, and the words for each kind of gap are only tested.
 - The unlinked tests are exactly the procedures that no requirement links.
 
 These are proved of the way in and the way out:

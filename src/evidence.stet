@@ -1,7 +1,7 @@
 // Weighs the runs of one requirement, and says what they show and what's lacking.
 import ./coverage { Objection }
 import ./promises
-import ./records { Approval, Dossier, Id, Run, Target }
+import ./records { Approval, Dossier, Id, Revision, Run, Target }
 
 // A pass that stands, with the approval that it needs if it was against older wording.
 pub data Evidence { pass: Run, approval: Approval? }
@@ -12,7 +12,7 @@ pub type Gap =
   | unknown_procedure(Id)
   | no_pass(procedure: Id)
   | rejected_pass(Run, Objection)
-  | failure(Run)
+  | failure(Run, older_pass: Run?)  // with a later pass whose wording is too old to clear it
   | missing_child(Id)
   | unsatisfied_child(Id)
   | circular
@@ -20,12 +20,57 @@ pub type Gap =
 pub data Assessment { evidence: List<Evidence>, gaps: List<Gap> }
 
 // What the runs of one procedure come to.
-type Standing = passed(Run) | failed(Run) | unproven
+type Standing = passed(Run) | failed(Run, older_pass: Run?) | unproven
+
+spec fn is_left_open(runs: [Run], failure: Run, current: Revision) -> Bool {
+  failure.outcome is not :passed and every pass in runs {
+    if pass.outcome is :passed and pass.finished_at > failure.finished_at {
+      (pass.revision else current) < (failure.revision else current)
+    }
+  }
+}
+
+// Returns the latest failure that no pass has cleared, given one procedure's valid passes and
+// applicable failures.
+fn last_open_failure(runs: [Run], current: Revision) -> Run? {
+  claim if result is some(failure) { runs.has(failure) and is_left_open(runs, failure, current) }
+  claim every run in runs {
+    if is_left_open(runs, run, current) {
+      result is some(failure) and failure.finished_at >= run.finished_at
+    }
+  }
+
+  // A pass doesn't clear a failure of the same instant, so the failure has to be met first.
+  latest_first = runs.sorted_by(run => (-run.finished_at.micros(), run.outcome is :passed))
+
+  var newest_passed: Revision? = none
+  for at, run in latest_first {
+    invariant every seen in latest_first[..at] {
+      newest_passed is some(passed) and (seen.revision else current) <= passed
+    }
+
+    invariant if newest_passed is some(passed) {
+      any seen in latest_first[..at] {
+        seen.outcome is :passed and (seen.revision else current) == passed
+      }
+    }
+
+    invariant every seen in latest_first[..at] { not is_left_open(runs, seen, current) }
+
+    tested = run.revision else current
+    if newest_passed is some(passed) and passed >= tested { continue }
+    if run.outcome is not :passed { return run }
+    newest_passed = tested
+  }
+
+  none
+}
 
 fn standing(dossier: Dossier, procedure: Id, target: Target) -> Standing {
-  claim (result is :failed(_)) == promises.has_open_failure(dossier, procedure, target)
-  claim if result is :failed(failure) {
-    failure.procedure == procedure and promises.is_open_failure(dossier, failure, target)
+  claim (result is :failed(_, _)) == promises.has_open_failure(dossier, procedure, target)
+  claim if result is :failed(failure, older_pass) {
+    failure.procedure == procedure
+      and promises.is_true_failure(dossier, failure, older_pass, target)
   }
 
   claim if result is :unproven { not promises.has_valid_pass(dossier, procedure, target) }
@@ -36,18 +81,17 @@ fn standing(dossier: Dossier, procedure: Id, target: Target) -> Standing {
       and not promises.is_overridden(dossier, pass, target)
   }
 
-  last_pass = dossier.runs
-    .filter(run => run.procedure == procedure and coverage.is_valid_pass(dossier, run, target))
-    .max_by(run => run.finished_at)
-  last_failure = dossier.runs
-    .filter(run => {
-      run.procedure == procedure and coverage.is_applicable_failure(dossier, run, target)
-    })
-    .max_by(run => run.finished_at)
+  runs = dossier.runs.filter(run => {
+    run.procedure == procedure
+      and (coverage.is_valid_pass(dossier, run, target)
+        or coverage.is_applicable_failure(dossier, run, target))
+  })
 
-  match (last_pass, last_failure) {
-    (some(pass), some(failure)) if pass.finished_at > failure.finished_at => :passed(pass)
-    (_, some(failure)) => :failed(failure)
+  last_pass = runs.filter(run => run.outcome is :passed).max_by(run => run.finished_at)
+
+  match (last_pass, last_open_failure(runs, dossier.requirement.revision)) {
+    (some(pass), some(failure)) if pass.finished_at > failure.finished_at => :failed(failure, pass)
+    (_, some(failure)) => :failed(failure, none)
     (some(pass), none) => :passed(pass)
     (none, none) => :unproven
   }
@@ -105,7 +149,7 @@ fn assess_linked(dossier: Dossier, catalog: Set<Id>, target: Target) -> Assessme
 
     match standing(dossier, procedure, target) {
       :passed(pass) => evidence.push(evidence_from(dossier, pass))
-      :failed(failure) => gaps.push(:failure(failure))
+      :failed(failure, older_pass) => gaps.push(:failure(failure, older_pass))
       :unproven => gaps.push(nearest_miss(dossier, procedure, target))
     }
   }
@@ -121,13 +165,14 @@ fn unlinked_failures(dossier: Dossier, target: Target) -> List<Gap> {
   }
 
   claim every gap in result {
-    gap is :failure(failure) and promises.is_open_failure(dossier, failure, target)
+    gap is :failure(failure, older_pass)
+      and promises.is_true_failure(dossier, failure, older_pass, target)
   }
 
   Set.of(dossier.runs.map(run => run.procedure)).keys().filter_map(procedure => {
     if dossier.requirement.procedures.has(procedure) { return none }
-    :failed(failure) = standing(dossier, procedure, target) else return none
-    Gap.failure(failure)
+    :failed(failure, older_pass) = standing(dossier, procedure, target) else return none
+    Gap.failure(failure, older_pass)
   })
 }
 

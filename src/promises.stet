@@ -165,6 +165,30 @@ pub spec fn is_true_objection(dossier: Dossier, run: Run, target: Target, why: O
   }
 }
 
+// Whether this is the latest open failure of its procedure, and `older_pass` is the latest retest,
+// if there has been one. The failure is still open, so any retest was against older wording.
+pub spec fn is_true_failure(
+  dossier: Dossier,
+  failure: Run,
+  older_pass: Run?,
+  target: Target,
+) -> Bool {
+  is_open_failure(dossier, failure, target)
+    and every other in dossier.runs {
+      if other.procedure == failure.procedure and is_open_failure(dossier, other, target) {
+        other.finished_at <= failure.finished_at
+      }
+    }
+    and if older_pass is some(named) {
+      dossier.runs.has(named) and is_retest(dossier, named, failure, target)
+    }
+    and every pass in dossier.runs {
+      if is_retest(dossier, pass, failure, target) {
+        older_pass is some(named) and named.finished_at >= pass.finished_at
+      }
+    }
+}
+
 // Whether this is a gap in the requirement's own tests, and the records bear out what it says.
 pub spec fn is_true_gap(dossier: Dossier, gap: Gap, catalog: Set<Id>, target: Target) -> Bool {
   linked = dossier.requirement.procedures
@@ -180,7 +204,7 @@ pub spec fn is_true_gap(dossier: Dossier, gap: Gap, catalog: Set<Id>, target: Ta
         and is_true_objection(dossier, pass, target, why)
         and not has_valid_pass(dossier, pass.procedure, target)
     }
-    :failure(failure) => is_open_failure(dossier, failure, target)
+    :failure(failure, older_pass) => is_true_failure(dossier, failure, older_pass, target)
     :missing_child(_) | :unsatisfied_child(_) | :circular => false
   }
 }

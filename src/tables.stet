@@ -76,7 +76,10 @@ fn describe(gap: Gap) -> (Text, Text) {
       (kind, reason) = explain(objection)
       (kind, "{citation(pass)}, but {reason}")
     }
-    :failure(run) => ("failed", "{citation(run)}, and no later pass of {run.procedure} counts")
+    :failure(run, none) =>
+      ("failed", "{citation(run)}, and no later pass of {run.procedure} counts")
+    :failure(run, some(pass)) =>
+      ("failed", "{citation(run)}, and {citation(pass)}, but that's older wording")
     :unknown_procedure(procedure) => ("broken link", "{procedure} isn't on the test server")
     :missing_child(child) => ("broken link", "its child {child} isn't in this edition")
     :circular => ("broken link", "its breakdown leads back to itself")

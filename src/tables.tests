@@ -24,7 +24,8 @@ test "each gap has a line of its own" {
     :rejected_pass(run(:passed, 1, revision: 4), :newer_wording),
     :rejected_pass(run(:passed, 1, revision: none), :unrecorded_wording),
     :rejected_pass(run(:passed, 101), :future_date),
-    :failure(run(:failed, 1, revision: none, hardware: none)),
+    :failure(run(:failed, 1, revision: none, hardware: none), none),
+    :failure(run(:failed, 1), run(:passed, 2, revision: 2)),
     :unknown_procedure("P9"),
     :missing_child("R9"),
     :circular,
@@ -42,6 +43,7 @@ test "each gap has a line of its own" {
     R1 | wrong wording | run passed-1 of P1 passed at 1970-01-02T00:00:00Z against unrecorded wording on CFG-B, but a pass has to record its wording
     R1 | misdated | run passed-101 of P1 passed at 1970-04-12T00:00:00Z against revision 3 on CFG-B, but that's later than this report
     R1 | failed | run failed-1 of P1 failed at 1970-01-02T00:00:00Z against unrecorded wording on unrecorded hardware, and no later pass of P1 counts
+    R1 | failed | run failed-1 of P1 failed at 1970-01-02T00:00:00Z against revision 3 on CFG-B, and run passed-2 of P1 passed at 1970-01-03T00:00:00Z against revision 2 on CFG-B, but that's older wording
     R1 | broken link | P9 isn't on the test server
     R1 | broken link | its child R9 isn't in this edition
     R1 | broken link | its breakdown leads back to itself
