@@ -11,11 +11,22 @@ pub shared type FakeServers {
   pub procedures: List<Procedure> = [],
   pub runs: List<Run> = [],
   pub later_runs: List<Run>? = none,  // what `runs` becomes once a page of them has been sent
+  pub endless_list: Text? = none,     // a list that ignores the offset, and counts a billion items
 }
 
-fn page_of<T: Json + Copy + Owned>(all: [T], request: PeerRequest) -> FakeResponse {
+fn FakeServers.page_of<T: Json + Copy + Owned>(
+  self,
+  all: [T],
+  request: PeerRequest,
+) -> FakeResponse {
   offset = (request.query.get("offset") else "").to_int() else panic("a list needs an offset")
-  page = Page<T> { total: all.size, items: copy all[offset..].first_items(2) }
+  page = if @endless_list == request.route.last() {
+    expect offset < 100  // A reader that doesn't stop fails here, rather than at the time limit.
+    Page<T> { total: 1_000_000_000, items: copy all.first_items(2) }
+  } else {
+    Page<T> { total: all.size, items: copy all[offset..].first_items(2) }
+  }
+
   FakeResponse { body: json.encode(page) }
 }
 
@@ -27,12 +38,12 @@ pub FakeServers is Peers {
 
     match [request.peer] + request.route[1..] {
       ["requirements", "editions", "ED-7"] => FakeResponse { body: "\{\"frozen\":{@is_frozen}\}" }
-      ["requirements", "editions", "ED-7", "requirements"] => page_of(@requirements, request)
-      ["requirements", "editions", "ED-7", "approvals"] => page_of(@approvals, request)
-      ["tests", "procedures"] => page_of(@procedures, request)
+      ["requirements", "editions", "ED-7", "requirements"] => @page_of(@requirements, request)
+      ["requirements", "editions", "ED-7", "approvals"] => @page_of(@approvals, request)
+      ["tests", "procedures"] => @page_of(@procedures, request)
       ["tests", "runs"] => {
         asked = request.query.get("requirement")
-        page = page_of(@runs.filter(run => asked == run.requirement), request)
+        page = @page_of(@runs.filter(run => asked == run.requirement), request)
         if @later_runs.take() is some(runs) { @runs = runs }
         page
       }

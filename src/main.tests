@@ -2,8 +2,8 @@
 import csv
 import json
 import server/scenarios {
-  Behavior, CommandResult, Peers, checkpoint, peer_address, read_file, run_command, set_peer,
-  set_peer_behavior, write_file,
+  Behavior, CommandResult, Peers, checkpoint, main_host, peer_address, read_file, run_command,
+  set_peer, set_peer_behavior, write_file,
 }
 import time
 import ./fake_servers { FakeServers }
@@ -432,4 +432,15 @@ test "a pass against the newest wording that failed clears every failure" {
     "run T4 of P passed at 2026-04-01T00:00:00Z against revision 2 on CFG-B,"
       + " approved by Ines Roy in A2"
   )
+}
+
+test "a server that ignores the offset is asked twice, and not for ever" {
+  serve_one(1, [run_in(1, :passed)])
+  Peers.endless_list = "runs"
+  with_servers(() => {
+    since = checkpoint()
+    expect_refusal(command, 3, `"T1" is listed twice`)
+    expect since.outgoing_calls("GET /runs").size == 2
+    expect not main_host().edit_disk(disk => disk.is_folder("report"))
+  })
 }
