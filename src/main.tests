@@ -444,3 +444,19 @@ test "a server that ignores the offset is asked twice, and not for ever" {
     expect not main_host().edit_disk(disk => disk.is_folder("report"))
   })
 }
+
+test "each of the four lists stops at the page that repeats an id" {
+  (list, path, id) = each(
+    ("requirements", "/editions/ED-7/requirements", "R"),
+    ("approvals", "/editions/ED-7/approvals", "A1"),
+    ("procedures", "/procedures", "P"),
+    ("runs", "/runs", "T1"),
+  )
+  serve_one(2, [run_in(1, :passed), run_in(2, :passed)])
+  Peers.endless_list = list
+  with_servers(() => {
+    since = checkpoint()
+    expect_refusal(command, 3, "\"{id}\" is listed twice")
+    expect since.outgoing_calls("GET {path}").size == 2
+  })
+}

@@ -132,6 +132,37 @@ test "a list that's edited while it's read is refused, or has all that it had at
   expect versions.has(Set.of(listed))
 }
 
+// The server sends new ids, apart from the one at `repeat_at`, which it has sent before.
+test "no page is asked for after one that repeats an id, in either reading" (
+  first_at: Length,
+  distance: Length,
+  page_size: PageSize,
+  is_second_reading: Bool,
+) {
+  repeat_at = first_at + distance + 1
+  total = if is_second_reading { 100 } else { 1_000_000_000 }
+  var readings = 0, has_repeated = false
+  expect whole_list<Id>(
+    id => id,
+    offset => {
+      expect not has_repeated
+      if offset == 0 { readings += 1 }
+      var ids = List<Id>.filled_by(min(page_size, total - offset), i => "R{offset + i}")
+      if (readings == 2) == is_second_reading and offset <= repeat_at < offset + ids.size {
+        ids[repeat_at - offset] = "R{first_at}"
+        has_repeated = true
+      }
+
+      page(total, ids)
+    },
+  ) fails :repeated("R{first_at}")
+}
+
+test "a repeated id is named even if its page has the wrong size too" {
+  expect list_from([page(2, ["a"]), page(3, ["a"])]) fails :repeated("a")
+  expect list_from([page(1, ["a", "a"])]) fails :repeated("a")
+}
+
 test "there's no limit on the number of pages" {
   ids = List<Id>.filled_by(5000, i => "R{i}")
   expect list_of(ids.size, ids, 1) == ids
