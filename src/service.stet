@@ -35,6 +35,20 @@ pub BrokenList is Shown {
 // A claim can't name the calls of a parameter, so each page is asked for through this.
 fn ask<T: Owned, E>(offset: Int, page_at: fn(Int) -> Page<T> fails E) -> Page<T> { page_at(offset) }
 
+// Each page goes through this as it arrives, since a server that ignores the offset may never
+// reach its total.
+fn refuse_repeats<T>(edit seen: Set<Id>, items: [T], id_of: fn(T) -> Id) {
+  claim every id in old seen { seen.has(id) }
+  claim if succeeds {
+    items.all_distinct(id_of)
+      and every item in items { seen.has(id_of(item)) and not (old seen).has(id_of(item)) }
+  }
+
+  for item in items {
+    if not seen.add(id_of(item)) { fail BrokenList.repeated(id_of(item)) }
+  }
+}
+
 // Reads a list's pages once, from the first to the last.
 fn read_through<T: Owned, E>(id_of: fn(T) -> Id, page_at: fn(Int) -> Page<T> fails E) -> List<T> {
   claim if succeeds { result.all_distinct(id_of) }
@@ -57,21 +71,19 @@ fn read_through<T: Owned, E>(id_of: fn(T) -> Id, page_at: fn(Int) -> Page<T> fai
   }
 
   Page { total, items: first_items } = take ask(0, page_at)
-  var items = first_items
+  var items = first_items, seen = Set<Id>()
+  refuse_repeats(edit seen, items, id_of)
   while items.size < total {
+    invariant items.all_distinct(id_of) and every item in items { seen.has(id_of(item)) }
+
     page = ask(items.size, page_at)
+    refuse_repeats(edit seen, page.items, id_of)
     if page.total != total { fail BrokenList.changed }
     if page.items.is_empty() { break }
     items.append(take page.items)
   }
 
   if items.size != total { fail BrokenList.wrong_size(total, items.size) }
-
-  var seen = Set<Id>()
-  for item in items {
-    if not seen.add(id_of(item)) { fail BrokenList.repeated(id_of(item)) }
-  }
-
   items
 }
 
