@@ -130,3 +130,42 @@ test "the saved tables agree with the model" (generated: World, has_passed: Bool
 test "one procedure's passes and failures come to what the model says" (history: History) {
   expect_agreement(history.world())
 }
+
+// ## Wrapping
+// The tests have no browser, so these follow the few kinds of selector that the style sheet uses.
+
+fn selects(selector: Str, table_tag: Str, position: Int) -> Bool {
+  match selector.words().list() {
+    ["td"] => true
+    ["td:nth-child(-n+2)"] => position <= 2
+    [scope, cell] if scope.strip_prefix(".") is some(class) => {
+      table_tag.contains("class='{class}'") and selects(cell, table_tag, position)
+    }
+    [cell] if cell.strip_prefix("td:nth-child(") is some(rest) => {
+      position == (rest.trim_suffix(")").to_int() else panic("can't follow {selector}"))
+    }
+    else => panic("can't follow {selector}")
+  }
+}
+
+// Returns the `white-space` of the cells under this heading, for each table that has it. The last
+// rule wins, which takes it that the more specific ones come later.
+fn white_space_under(html: Str, heading: Str) -> List<Text> {
+  rules = elements(html, "style")[0].lines().filter(rule => rule.contains("white-space: "))
+  html.split_text("<table").list()[1..].filter_map(table => {
+    position = (try elements(table.replace("<thead>", ""), "th").find(heading)) + 1
+    rule = try rules.last_where(rule => {
+      rule.cut('\{').0.split(',').any(selector => selects(selector, table.cut('>').0, position))
+    })
+
+    copy (try rule.cut_text("white-space: ").1).cut(';').0
+  })
+}
+
+test "a long title wraps, as a requirement's wording does" {
+  title = "Salt fog over the whole housing, and then a dry week. ".repeat(4).first_bytes(200)
+  html = Report("ED-7", target(), [dossier()], [Procedure { id: "Q", title }]).file("report.html")
+  expect html.contains("<tr><td>Q</td><td>{title}</td></tr>")
+  expect white_space_under(html, "Wording") == ["pre-line"]
+  expect white_space_under(html, "Title") == ["pre-line"]
+}
