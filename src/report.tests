@@ -148,12 +148,14 @@ fn selects(selector: Str, table_tag: Str, position: Int) -> Bool {
   }
 }
 
+fn headings_in(html: Str) -> List<Text> { elements(html.replace("<thead>", ""), "th") }
+
 // Returns the `white-space` of the cells under this heading, for each table that has it. The last
 // rule wins, which takes it that the more specific ones come later.
 fn white_space_under(html: Str, heading: Str) -> List<Text> {
   rules = elements(html, "style")[0].lines().filter(rule => rule.contains("white-space: "))
   html.split_text("<table").list()[1..].filter_map(table => {
-    position = (try elements(table.replace("<thead>", ""), "th").find(heading)) + 1
+    position = (try headings_in(table).find(heading)) + 1
     rule = try rules.last_where(rule => {
       rule.cut('\{').0.split(',').any(selector => selects(selector, table.cut('>').0, position))
     })
@@ -168,4 +170,14 @@ test "a long title wraps, as a requirement's wording does" {
   expect html.contains("<tr><td>Q</td><td>{title}</td></tr>")
   expect white_space_under(html, "Wording") == ["pre-line"]
   expect white_space_under(html, "Title") == ["pre-line"]
+}
+
+test "a row's id, status and kind of gap stay on one line, and every other column wraps" {
+  html = report_on([dossier()]).file("report.html")
+  expect elements(html, "table").size == 3
+
+  heading = each(headings_in(html))
+  is_label = heading is "Requirement" | "Procedure" | "Status" | "Gap"
+  expected: Text = if is_label { "nowrap" } else { "pre-line" }
+  expect Set.of(white_space_under(html, heading)).keys() == [expected]
 }
