@@ -34,5 +34,6 @@ SPEC.md is a brief, so these were decided here. Where in doubt, the choice repor
 - The runs are read one requirement at a time, so a run that is recorded while the command is working may be left for the next report. A list of more than one page is read twice. If it changes size between two pages, or the two readings differ, the command stops, and can be run again.
 - The command stops at the first page that repeats an id, in any list, and says that the id is listed twice. It says so even if that page's total has changed too.
 - In the CSV files, a cell that a spreadsheet could run as a formula or take for a number or a date, such as the id `3.10`, `E7` or `DEC-1`, begins with a `'`. Only English months are looked for.
+- In report.html, a row's id, its status and its kind of gap stay on one line. Every other column wraps, including titles.
 - A child that isn't in the edition, a link to a procedure that isn't on the test server, and a breakdown that goes in a circle are gaps, so the rest of the edition can still be reported on.
 - A linked procedure with no open failure and no pass that counts gets one gap. It cites the pass that came nearest to counting. From the nearest, that's one that's misdated, outdated, against newer wording, against unrecorded wording, on unrecorded hardware or on other hardware, and the latest of its kind.

@@ -17,7 +17,8 @@ fn section_of(table: Table) -> Html {
   var rows = List<Html>()
   for index, cells in table.rows { rows.push(row_of(cells, table.flagged.has(index))) }
 
-  "{heading}\n<table>\n<thead><tr>{columns}</tr></thead>\n<tbody>\n{rows}</tbody>\n</table>\n"
+  head: Html = "<thead><tr>{columns}</tr></thead>"
+  "{heading}\n<table class='{table.name}'>\n{head}\n<tbody>\n{rows}</tbody>\n</table>\n"
 }
 
 pub fn document(title: Str, summary: Str, made_at: Moment, contents: [Table]) -> Html {

@@ -137,7 +137,6 @@ test "one procedure's passes and failures come to what the model says" (history:
 fn selects(selector: Str, table_tag: Str, position: Int) -> Bool {
   match selector.words().list() {
     ["td"] => true
-    ["td:nth-child(-n+2)"] => position <= 2
     [scope, cell] if scope.strip_prefix(".") is some(class) => {
       table_tag.contains("class='{class}'") and selects(cell, table_tag, position)
     }

@@ -5,7 +5,7 @@
   th, td { border: 1px solid #b8b8b8; padding: 0.35em 0.6em; text-align: left; vertical-align: top; }
   th { background: #ececec; }
   td { white-space: pre-line; min-width: 6em; }
-  td:nth-child(-n+2) { white-space: nowrap; }
+  td:nth-child(1), .evidence td:nth-child(2), .gaps td:nth-child(2) { white-space: nowrap; }
   tr { break-inside: avoid; }
   tr.flagged { background: #fdecea; }
   tr.flagged td:nth-child(2) { color: #a31515; font-weight: 600; }

@@ -6,7 +6,7 @@ import ./matrix { Row }
 import ./records { Procedure, Run }
 
 pub data Table {
-  name: Text,   // for a file
+  name: Text,   // for a file, and for the style sheet
   title: Text,  // for people
   columns: List<Text>,
   rows: List<List<Text>>,
