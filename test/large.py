@@ -47,8 +47,14 @@ approvals = [
     for i in reversed(range(2, size + 2))
 ]
 
+# This failed many times on misspelled hardware, and has since passed only its older wording.
+retested = requirement("RETESTED", procedures=["TP-0"])
+runs += [{**run(i, "TP-0", "RETESTED", "failed"), "hardware": "cfg b"} for i in range(size)]
+runs += [{**run(size + i, "TP-0", "RETESTED", day=2), "revision": 1} for i in range(size)]
+approvals.append({**approvals[0], "id": "AP-1", "requirement": "RETESTED", "from_revision": 1, "to_revision": 2})
+
 procedures = [{"id": f"TP-{i}", "title": "A test"} for i in range(size + 2)]
-requirements = chain + circle + wide + [reworded]
+requirements = chain + circle + [retested] + wide + [reworded]
 records = {"edition": "BIG", "requirements": requirements, "approvals": approvals, "procedures": procedures, "runs": runs}
 pathlib.Path("records.json").write_text(json.dumps(records))
 
@@ -68,14 +74,17 @@ def saved(name):
 
 csv.field_size_limit(sys.maxsize)
 assert saved("evidence") == (
-    [[r["id"], "not satisfied"] for r in chain + circle] + [[r["id"], "satisfied"] for r in wide + [reworded]]
+    [[r["id"], "not satisfied"] for r in chain + circle + [retested]]
+    + [[r["id"], "satisfied"] for r in wide + [reworded]]
 )
 assert table("evidence")[-1][-1].endswith("approved by Ines Roy in AP-2")
 assert saved("gaps") == (
     [[r["id"], "child"] for r in chain[:-1]]
     + [[f"DEEP-{size}", "failed"]]
     + [[r["id"], kind] for r in circle for kind in ["broken link", "child"]]
+    + [["RETESTED", "failed"]]
 )
+assert re.fullmatch(f"run T-0 .* on cfg b, and run T-{size} .* older wording", table("gaps")[-1][-1])
 assert saved("unlinked-tests") == [[f"TP-{size}", "A test"], [f"TP-{size + 1}", "A test"]]
 
 # The page has every cell of the three tables.
