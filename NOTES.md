@@ -1,28 +1,24 @@
 # Notes
 
 ## Open questions
-SPEC.md is a brief, so these were decided here. Where in doubt, the choice reports a gap rather than hiding one.
-
-1. **What do the two servers speak?** SPEC.md names no product, so the program has a small JSON API of its own. A real server will need an adapter, or a change to the two modules that call it.
-2. **Which failures are applicable?** One on the chosen hardware or a name that looks like it, against the edition's wording or any wording back to the oldest approved one. A failure that doesn't record its hardware or its wording is taken to match. It needn't come from a linked procedure. A failure against other wording, or on other hardware, is set aside, and the report doesn't mention it. That includes a later failure against newer wording, even if an approval carries the edition's wording over to it.
-3. **Should a `failed` gap also name a later pass against older wording that has no approval?** It doesn't. That pass wouldn't count even with no failure, so the gap says only that no later pass counts. The status is the same either way.
-4. **What does an approval cover?** All runs of one requirement at one older revision, for one later revision. Approvals don't chain: 1 to 2 and 2 to 3 don't make 1 to 3.
-5. **Does one procedure's pass satisfy a requirement that links several?** No. Each needs a pass, and that goes for a parent's own procedures too.
-6. **Which tests "support no requirement"?** The procedures on the test server that no requirement of this edition links. A linked procedure that has no usable pass is a gap instead.
-7. **Does the wording in evidence.csv have to be exact?** Safety in a spreadsheet was put first. So a `=`, `@`, `+` or `-` straight after a line break, a tab, a comma or a semicolon can get a `'` before it, and a bulleted line reads `'- start`. report.html has no such marks. An xlsx file would be both safe and exact.
-8. **Do the servers limit the rate of calls?** It's taken that one which does sends Retry-After, which is obeyed. Without it, the four tries are used up within a second, so a large edition can stop with exit code 3 every time. The alternative is a setting for the rate.
+1. **Should a `failed` gap also name a later pass against older wording that has no approval?** It doesn't. That pass wouldn't count even with no failure, so only an approved one is named. The status is the same either way.
 
 ## Rules that must always hold
 1. Every requirement in the edition has exactly one row.
 2. A parent is satisfied only when all of its children are.
 3. A pass against older wording doesn't count without a recorded approval.
 4. A pass on other hardware never counts, even if its name looks like mine.
-5. A later applicable failure overrides a pass. A requirement that failed on my hardware, or on a name that looks like it, is never satisfied until that failure is cleared.
+5. A later applicable failure overrides a pass. A requirement that failed on my hardware, or on a name that looks like it, is never satisfied until that failure is cleared. Which wordings a failure applies to is given below.
 6. A requirement that nobody has tested is never shown as satisfied, and each one that isn't satisfied has a gap that says why.
 7. A failure is never cleared by a pass against older wording than its own.
 8. If I get a report, it's made from all of the servers' records. A server that's down, or sends part of a list, never looks like "no failures".
 
 ## Other rules
+- A failure is applicable if it's on the chosen hardware or a name that looks like it, and against the edition's wording or any wording back to the oldest approved one. A failure that doesn't record its hardware or its wording is taken to match. It needn't come from a linked procedure.
+- A failure against other wording, or on other hardware, is set aside, and the report doesn't mention it. That includes a later failure against newer wording, even if an approval carries the edition's wording over to it.
+- An approval covers all runs of one requirement at one older revision, for one later revision. Approvals don't chain: 1 to 2 and 2 to 3 don't make 1 to 3.
+- Each linked procedure needs a pass, and that goes for a parent's own procedures too.
+- The tests that "support no requirement" are the procedures on the test server that no requirement of this edition links. A linked procedure that has no usable pass is a gap instead.
 - A failure is cleared only by a strictly later pass of the same procedure that counts, and whose revision is at least the failure's. A failure with no recorded revision is taken to be against the edition's. This goes for procedures that aren't linked too. The requirement's other procedures don't have to be run again.
 - A pass and a failure that finished at the same instant count as a failure.
 - A procedure with open failures gets one gap and no evidence. The gap cites the latest of them. If any later pass counts, it also names the latest of those, as being against older wording.
@@ -31,9 +27,12 @@ SPEC.md is a brief, so these were decided here. Where in doubt, the choice repor
 - A pass against newer wording than the edition's never counts, even with an approval.
 - Ids are compared exactly, apart from the hardware of a failure. Its gap shows the name as the run spelled it.
 - An id is refused, and no report is made, if it's blank, starts or ends with a space, or has a character that can't be seen, such as a tab, a no-break space or a zero-width space. An approver's name only needs one character that can be seen.
+- The two servers speak the small JSON API in README.md. A real server needs an adapter, or a change to the two modules that call it.
+- A server that limits the rate of calls has to send Retry-After, which is obeyed. Without it, the four tries are used up within a second, so a large edition can stop with exit code 3 every time.
 - The runs are read one requirement at a time, so a run that is recorded while the command is working may be left for the next report. A list of more than one page is read twice. If it changes size between two pages, or the two readings differ, the command stops, and can be run again.
 - The command stops at the first page that repeats an id, in any list, and says that the id is listed twice. It says so even if that page's total has changed too.
 - In the CSV files, a cell that a spreadsheet could run as a formula or take for a number or a date, such as the id `3.10`, `E7` or `DEC-1`, begins with a `'`. Only English months are looked for.
+- Safety in a spreadsheet comes before exact wording. So in the CSV files, a `=`, `@`, `+` or `-` straight after a line break, a tab, a comma or a semicolon can get a `'` before it, and a bulleted line reads `'- start`. report.html has no such marks.
 - In report.html, a row's id, its status and its kind of gap stay on one line. Every other column wraps, including titles.
 - A child that isn't in the edition, a link to a procedure that isn't on the test server, and a breakdown that goes in a circle are gaps, so the rest of the edition can still be reported on.
 - A linked procedure with no open failure and no pass that counts gets one gap. It cites the pass that came nearest to counting. From the nearest, that's one that's misdated, outdated, against newer wording, against unrecorded wording, on unrecorded hardware or on other hardware, and the latest of its kind.

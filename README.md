@@ -39,7 +39,7 @@ A failure also applies if its hardware looks like the chosen one. Two names look
 
 **No other misspelling is noticed.** A failure on `CFG.B` or `unknown` is on other hardware, so it's set aside with no warning, and an earlier pass on `CFG-B` stands.
 
-NOTES.md has the details, and the questions that the spec left open.
+NOTES.md has the details, such as which failures are applicable.
 
 ## What the servers have to answer
 All calls are GETs that return JSON. A list comes in pages, as `{"total": 120, "items": [...]}`, where `total` counts the whole list and `offset` is the number of items to skip. The server chooses the size of a page, up to 16 MiB. Ids are unique within a list, and the command stops at the first page that repeats one. A list's order stays the same from call to call. A list of more than one page is read twice, to see that it didn't change. demo/brake-unit.json has examples of each item.
@@ -74,4 +74,4 @@ These are proved of the way in and the way out:
 
 These are checked on every run, which stops if one is false: the edition is frozen, each list has as many items as each of its pages counts, no id is blank or has an invisible character, no id is in a list twice, a list of several pages is the same when it's read again, and each run is about the requirement that was asked for. That this catches a list that's edited between two pages, and that no page is asked for after one that repeats an id, are only tested. A server is trusted to count all of its records, and is read for as long as it sends new ids within its total.
 
-The tests compare the saved statuses, gaps and citations with a slow model, both directly and through fake servers. They run the command through server failures, kills and power cuts, and run the built program on 30,000 requirements, a third of them in one chain and a third in one circle.
+The tests compare the saved statuses, gaps and citations with a slow model, both directly and through fake servers. They run the command through server failures, kills and power cuts, and run the built program on 30,000 requirements, a third of them in one chain and a third in one circle. Which of report.html's columns wrap is tested by reading its style sheet, and not in a browser.
