@@ -1,31 +1,38 @@
 # Notes
 
 ## Open questions
-1. **Should a `failed` gap also name a later pass against older wording that has no approval?** It doesn't. That pass wouldn't count even with no failure, so only an approved one is named. The status is the same either way.
+None.
 
 ## Rules that must always hold
 1. Every requirement in the edition has exactly one row.
 2. A parent is satisfied only when all of its children are.
 3. A pass against older wording doesn't count without a recorded approval.
-4. A pass on other hardware never counts, even if its name looks like mine.
+4. A pass on other hardware counts only with `--similarity`, under a statement for that very requirement, from that hardware to mine, and then that hardware's failures count too. A pass on a name that only looks like mine never counts.
 5. A later applicable failure overrides a pass. A requirement that failed on my hardware, or on a name that looks like it, is never satisfied until that failure is cleared. Which wordings a failure applies to is given below.
 6. A requirement that nobody has tested is never shown as satisfied, and each one that isn't satisfied has a gap that says why.
 7. A failure is never cleared by a pass against older wording than its own.
 8. If I get a report, it's made from all of the servers' records. A server that's down, or sends part of a list, never looks like "no failures".
+9. A failure on my hardware is never cleared by a pass on other hardware.
+10. A row that says just `satisfied` would also be satisfied without `--similarity`.
 
 ## Other rules
-- A failure is applicable if it's on the chosen hardware or a name that looks like it, and against the edition's wording or any wording back to the oldest approved one. A failure that doesn't record its hardware or its wording is taken to match. It needn't come from a linked procedure.
+- A similarity statement credits its `from_hardware` for each requirement that it lists, if its `to_hardware` is exactly the chosen one. It doesn't reach children, work backwards or chain with another. It credits nothing if its `from_hardware` looks like the chosen name. A listed id that isn't in the edition is ignored.
+- A pass on the exact name of credited hardware is judged as one on the chosen hardware is, so against older wording it needs an approval too.
+- A failure is applicable if it's on the chosen hardware, on credited hardware or on a name that looks like either, and against the edition's wording or any wording back to the oldest approved one. A failure that doesn't record its hardware or its wording is taken to match. It needn't come from a linked procedure.
 - A failure against other wording, or on other hardware, is set aside, and the report doesn't mention it. That includes a later failure against newer wording, even if an approval carries the edition's wording over to it.
 - An approval covers all runs of one requirement at one older revision, for one later revision. Approvals don't chain: 1 to 2 and 2 to 3 don't make 1 to 3.
 - Each linked procedure needs a pass, and that goes for a parent's own procedures too.
 - The tests that "support no requirement" are the procedures on the test server that no requirement of this edition links. A linked procedure that has no usable pass is a gap instead.
-- A failure is cleared only by a strictly later pass of the same procedure that counts, and whose revision is at least the failure's. A failure with no recorded revision is taken to be against the edition's. This goes for procedures that aren't linked too. The requirement's other procedures don't have to be run again.
+- A failure is cleared only by a strictly later pass of the same procedure that counts, and whose revision is at least the failure's. The pass has to be on the chosen hardware, or on credited hardware that looks like the failure's. A failure with no recorded revision is taken to be against the edition's, and one with no recorded hardware to be on the chosen one. This goes for procedures that aren't linked too. The requirement's other procedures don't have to be run again.
 - A pass and a failure that finished at the same instant count as a failure.
-- A procedure with open failures gets one gap and no evidence. The gap cites the latest of them. If any later pass counts, it also names the latest of those, as being against older wording.
-- A procedure that's passing is cited by its latest pass that counts, which needn't be the one that cleared a failure.
+- A procedure with open failures gets one gap and no evidence. The gap cites the latest of them, and the statement that made it apply, if one did. If any later pass counts, it also names the latest of those. The reason is `other hardware` if that pass's hardware can't clear the failure, and otherwise `older wording`. It names no pass that doesn't count.
+- A procedure that's passing is cited by its latest counting pass on the chosen hardware, if that's later than all of its applicable failures, and otherwise by its latest pass that counts. That needn't be the one that cleared a failure.
+- A pass on credited hardware is cited with its statement's id and approver, beside any approval of wording. Wherever several statements would do, the first in the server's order is named.
+- A satisfied requirement reads `satisfied by similarity` if it cites a pass on credited hardware, or any child has that status. It counts as satisfied for its parents, the summary and the exit code. With `--similarity`, the summary always gives their number, even 0.
+- With `--similarity` there's always a fourth table, "Credit for other hardware". It has a line for each pass on credited hardware that the evidence table cites, in that table's order, whether or not its row is satisfied. A run that only a gap names has no line.
 - A pass that's dated after the report doesn't count, since it could hide every real failure until that date. A failure that's dated after the report does.
 - A pass against newer wording than the edition's never counts, even with an approval.
-- Ids are compared exactly, apart from the hardware of a failure. Its gap shows the name as the run spelled it.
+- Ids are compared exactly, apart from the hardware of a failure, and a statement's `from_hardware` when it's compared with the chosen name. A failure's gap shows the name as the run spelled it.
 - An id is refused, and no report is made, if it's blank, starts or ends with a space, or has a character that can't be seen, such as a tab, a no-break space or a zero-width space. An approver's name only needs one character that can be seen.
 - The two servers speak the small JSON API in README.md. A real server needs an adapter, or a change to the two modules that call it.
 - A server that limits the rate of calls has to send Retry-After, which is obeyed. Without it, the four tries are used up within a second, so a large edition can stop with exit code 3 every time.
