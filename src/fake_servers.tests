@@ -1,13 +1,14 @@
 // Both servers as they behave on a good day. They keep the edition ED-7, and send short pages.
 import json { Json }
 import server/scenarios { FakeResponse, PeerRequest, Peers }
-import ./records { Approval, Procedure, Requirement, Run }
+import ./records { Approval, Procedure, Requirement, Run, Similarity }
 import ./service { Page }
 
 pub shared type FakeServers {
   pub is_frozen: Bool = true,
   pub requirements: List<Requirement> = [],
   pub approvals: List<Approval> = [],
+  pub similarities: List<Similarity> = [],
   pub procedures: List<Procedure> = [],
   pub runs: List<Run> = [],
   pub later_runs: List<Run>? = none,  // what `runs` becomes once a page of them has been sent
@@ -40,6 +41,7 @@ pub FakeServers is Peers {
       ["requirements", "editions", "ED-7"] => FakeResponse { body: "\{\"frozen\":{@is_frozen}\}" }
       ["requirements", "editions", "ED-7", "requirements"] => @page_of(@requirements, request)
       ["requirements", "editions", "ED-7", "approvals"] => @page_of(@approvals, request)
+      ["requirements", "editions", "ED-7", "similarities"] => @page_of(@similarities, request)
       ["tests", "procedures"] => @page_of(@procedures, request)
       ["tests", "runs"] => {
         asked = request.query.get("requirement")

@@ -1,4 +1,4 @@
-// evidence-matrix EDITION --hardware CONFIGURATION --out FOLDER
+// evidence-matrix EDITION --hardware CONFIGURATION [--similarity] --out FOLDER
 //
 // Reads an edition of the requirements and the runs that tested them, and saves a report.
 import cli
@@ -6,7 +6,7 @@ import file_trees
 import io
 import system
 import tasks
-import ./records { Dossier, Id, Run, Target }
+import ./records { Dossier, Id, Run, Statement, Target }
 import ./report { Report }
 import ./requirements_server { BadEdition, RequirementsServer }
 import ./test_server { TestServer }
@@ -17,9 +17,10 @@ const max_calls_at_once = 8
 // REQUIREMENTS_URL and TESTS_URL say where the two servers are. If they need bearer tokens, set
 // REQUIREMENTS_TOKEN and TESTS_TOKEN.
 data Options {
-  edition: Id,    // the frozen edition of the requirements
-  hardware: Id,   // the hardware configuration that's being certified
-  out: cli.File,  // a new folder for the report
+  edition: Id,       // the frozen edition of the requirements
+  hardware: Id,      // the hardware configuration that's being certified
+  similarity: Bool,  // take credit for tests on other hardware, under similarity statements
+  out: cli.File,     // a new folder for the report
 }
 
 Options is cli.Cli {
@@ -48,10 +49,27 @@ fn read_runs(tests: TestServer, id: Id) -> List<Run> {
   tests.runs(id) catch e { fail unreadable("the runs of {id}", "{e}") }
 }
 
+fn read_statements(requirements: RequirementsServer, edition: Id) -> List<Statement> {
+  claim if succeeds {
+    any RequirementsServer.similarities(_, asked) returned listed {
+      asked == edition
+        and result.size == listed.size
+        and every i, statement in result { statement.value == listed[i] }
+    }
+  }
+
+  listed = requirements.similarities(edition) catch e {
+    fail unreadable("the similarity statements", "{e}")
+  }
+
+  listed.map(similarity => Frozen.of(similarity))
+}
+
 fn read_dossiers(
   requirements: RequirementsServer,
   tests: TestServer,
   edition: Id,
+  takes_credit: Bool,
 ) -> List<Dossier> {
   // Each of the edition's requirements has a dossier, with all of its approvals.
   claim if succeeds {
@@ -71,6 +89,17 @@ fn read_dossiers(
     }
   }
 
+  // Statements are only asked for with the option, and then each requirement has all that list it.
+  claim if not takes_credit { RequirementsServer.similarities never called }
+  claim if succeeds and takes_credit {
+    any read_statements(_, asked) returned statements {
+      asked == edition and every dossier in result {
+        dossier.statements
+          == statements.filter(statement => statement.requirements.has(dossier.requirement.id))
+      }
+    }
+  }
+
   // Runs that couldn't be read are never taken for no runs.
   claim if succeeds { TestServer.runs never failed }
 
@@ -80,18 +109,19 @@ fn read_dossiers(
   }
 
   approvals = requirements.approvals(edition) catch e { fail unreadable("the approvals", "{e}") }
+  statements = if takes_credit { read_statements(requirements, edition) } else { [] }
   runs =
     tasks.map(listed, max_tasks: max_calls_at_once, requirement => read_runs(tests, requirement.id))
-  records.dossiers(listed, approvals, runs)
+  records.dossiers(listed, approvals, statements, runs)
 }
 
-fn target_now(hardware: Id) -> Target {
+fn target_now(hardware: Id, takes_credit: Bool) -> Target {
   claim last Clock.now returned now and result.now == now
 
-  Target { hardware, now: Clock.now() }
+  Target { hardware, now: Clock.now(), takes_credit }
 }
 
-fn make_report(edition: Id, hardware: Id) -> Report {
+fn make_report(edition: Id, hardware: Id, takes_credit: Bool) -> Report {
   // The report is made from just what was asked for and what was read, at the clock's own time.
   claim if succeeds {
     any Report.new returned made { identical(result, made) }
@@ -100,24 +130,25 @@ fn make_report(edition: Id, hardware: Id) -> Report {
   claim before Report.new(title, target, dossiers, procedures) {
     title == edition
       and target.hardware == hardware
+      and target.takes_credit == takes_credit
       and any target_now returned timed { target == timed }
-      and any read_dossiers(edition: asked) returned read_in {
-        asked == edition and dossiers == read_in
+      and any read_dossiers(edition: asked, takes_credit: with_statements) returned read_in {
+        asked == edition and with_statements == takes_credit and dossiers == read_in
       }
       and any TestServer.procedures returned listed { procedures == listed }
   }
 
   // The time is read last, so that a run which finished meanwhile isn't in the future.
-  claim before target_now(_) { read_dossiers returned _ }
+  claim before target_now(_, _) { read_dossiers returned _ }
 
   (requirements, tests) = (requirements_server.configured(), test_server.configured()) catch e {
     fail Failure { cause: :bad_request, message: "{e}" }
   }
 
-  dossiers = read_dossiers(requirements, tests, edition)
+  dossiers = read_dossiers(requirements, tests, edition, takes_credit)
   procedures = tests.procedures() catch e { fail unreadable("the procedures", "{e}") }
 
-  Report(edition, target_now(hardware), dossiers, procedures)
+  Report(edition, target_now(hardware, takes_credit), dossiers, procedures)
 }
 
 // The folder appears whole or not at all, so its files are always from the same run.
@@ -131,8 +162,11 @@ fn save(made: Report, folder: Path) {
 fn run(options: Options) -> Report {
   // Nothing is saved until all of the records have been read, and a failure to save isn't hidden.
   claim before save(saved, _) {
-    any make_report(edition, hardware) returned made {
-      edition == options.edition and hardware == options.hardware and identical(saved, made)
+    any make_report(edition, hardware, takes_credit) returned made {
+      edition == options.edition
+        and hardware == options.hardware
+        and takes_credit == options.similarity
+        and identical(saved, made)
     }
   }
 
@@ -149,7 +183,7 @@ fn run(options: Options) -> Report {
     fail Failure { cause: :bad_request, message: "{options.out.text()} already exists" }
   }
 
-  made = make_report(options.edition, options.hardware)
+  made = make_report(options.edition, options.hardware, options.similarity)
   save(made, options.out.path()) catch e {
     fail Failure { cause: :saving, message: "can't save the report: {e}" }
   }

@@ -8,7 +8,7 @@ import server/scenarios {
 import time
 import ./fake_servers { FakeServers }
 import ./model { World }
-import ./records { Approval, Outcome, Procedure, Requirement, Revision, Run }
+import ./records { Approval, Outcome, Procedure, Requirement, Revision, Run, Similarity }
 import ./samples { approval, requirement }
 
 // R1 has an approved pass. The failure of R2 is on the second page of its runs.
@@ -34,6 +34,7 @@ with scenarios
 with Peers = brake_unit()
 
 const command = "ED-7 --hardware CFG-B --out report"
+const with_credit = "{command} --similarity"
 
 fn with_servers(scene: fn()) {
   variables: [Str] = [
@@ -219,11 +220,12 @@ test "an earlier report is never replaced" {
 }
 
 test "if any list can't be read, there's no report" {
-  (peer, path, what) = each(
-    ("requirements", "/editions/ED-7/requirements", "edition ED-7"),
-    ("requirements", "/editions/ED-7/approvals", "the approvals"),
-    ("tests", "/procedures", "the procedures"),
-    ("tests", "/runs", "the runs of"),
+  (arguments, peer, path, what) = each(
+    (command, "requirements", "/editions/ED-7/requirements", "edition ED-7"),
+    (command, "requirements", "/editions/ED-7/approvals", "the approvals"),
+    (with_credit, "requirements", "/editions/ED-7/similarities", "the similarity statements"),
+    (command, "tests", "/procedures", "the procedures"),
+    (command, "tests", "/runs", "the runs of"),
   )
   behavior = each(
     Behavior { path, response: :status(401) },
@@ -240,7 +242,7 @@ test "if any list can't be read, there's no report" {
   )
   with_servers(() => {
     set_peer_behavior(peer, behavior)
-    expect_refusal(command, 3, "can't read {what}")
+    expect_refusal(arguments, 3, "can't read {what}")
   })
 }
 
@@ -458,5 +460,64 @@ test "each of the four lists stops at the page that repeats an id" {
     since = checkpoint()
     expect_refusal(command, 3, "\"{id}\" is listed twice")
     expect since.outgoing_calls("GET {path}").size == 2
+  })
+}
+
+// ## The same edition, with similarity statements
+
+fn statement(id: Id = "S1", from: Id = "CFG-A", to: Id = "CFG-B") -> Similarity {
+  samples.similarity(id, from, to, listing: ["R"])
+}
+
+test "--similarity goes anywhere, takes no value and excuses no other mistake" {
+  (arguments, message) = each(
+    ("ED --hardware CFG-B --similarity --out report", "REQUIREMENTS_URL"),
+    ("--similarity ED --hardware CFG-B --out report", "REQUIREMENTS_URL"),
+    ("ED --similarity --out report", "--hardware"),
+    ("ED --hardware CFG-B --similarity=yes --out report", "--similarity"),
+  )
+  scenarios.run(main, autostart: false, () => expect_refusal(arguments, 2, message))
+}
+
+test "an earlier table of statements is never replaced" {
+  scenarios.run(main, autostart: false, () => {
+    write_file("report/similarities.csv", "kept\n")
+    expect_refusal("ED --hardware CFG-B --out report --similarity", 2, "exists")
+    expect read_file("report/similarities.csv") == "kept\n"
+  })
+}
+
+test "statements that can't be read stop the report, but only with the option" {
+  path = "/editions/ED-7/similarities"
+  one = json.encode(statement())
+  unlisted = one.replace(`"requirements":["R"],`, "")
+  unsigned = one.replace("Engineering", " ")
+  (behavior, message) = each(
+    (Behavior { path, response: :status(404) }, "404"),
+    (Behavior { path, body: "\{\"total\":2,\"items\":[{one},{one}]\}" }, `"S1" is listed twice`),
+    (Behavior { path, body: "\{\"total\":1,\"items\":[{unlisted}]\}" }, "requirements"),
+    (Behavior { path, body: "\{\"total\":1,\"items\":[{unsigned}]\}" }, "items[0].approved_by"),
+  )
+  serve_one(1, [run_in(1, :passed)])
+  with_servers(() => {
+    set_peer_behavior("requirements", behavior)
+    expect_refusal(with_credit, 3, message)
+    expect not main_host().edit_disk(disk => disk.is_folder("report"))
+
+    since = checkpoint()
+    expect run_command(command).exit_code == 0
+    expect since.outgoing_calls("GET {path}").is_empty()
+  })
+}
+
+test "several pages of statements are read twice, and an endless list stops at its first repeat" {
+  serve_one(1, [run_in(1, :passed)])
+  Peers.similarities = [statement("S1"), statement("S2"), statement("S3")]
+  (endless_list, exit_code, calls) = each((none, 0, 4), (some("similarities"), 3, 2))
+  Peers.endless_list = endless_list.map(name => copy name)
+  with_servers(() => {
+    since = checkpoint()
+    expect run_command(with_credit).exit_code == exit_code
+    expect since.outgoing_calls("GET /editions/ED-7/similarities").size == calls
   })
 }

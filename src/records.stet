@@ -46,6 +46,18 @@ pub data Approval is Json {
   approved_by: Name,
 }
 
+// An engineer's statement that a change of hardware can't affect the requirements that it lists.
+pub data Similarity is Json {
+  id: Id,
+  from_hardware: Id,
+  to_hardware: Id,
+  requirements: List<Id>,
+  approved_by: Name,
+}
+
+// One statement may list a whole edition, so its requirements share it and don't each have a copy.
+pub type Statement = Frozen<Similarity>
+
 pub data Procedure is Json { id: Id, title: Text }
 
 // A voided run was aborted or struck out, and shows nothing either way.
@@ -63,14 +75,33 @@ pub data Run is Json {
 }
 
 // A requirement, and all that's on record about it.
-pub data Dossier { requirement: Requirement, approvals: List<Approval>, runs: List<Run> }
+pub data Dossier {
+  requirement: Requirement,
+  approvals: List<Approval>,
+  statements: List<Statement> = [],  // those that list it, in the server's order
+  runs: List<Run>,
+}
   where approvals.all(approval => approval.requirement == requirement.id),
     runs.all(run => run.requirement == requirement.id)
+
+fn statements_by_requirement(statements: [Statement]) -> Map<Id, List<Statement>> {
+  claim every id: Id {
+    (result.get(id) else []) == statements.filter(statement => statement.requirements.has(id))
+  }
+
+  var listing = Map<Id, List<Statement>>()
+  for statement in statements {
+    for id in Set.of(statement.requirements) { listing.get_or_insert(id, []).push(statement) }
+  }
+
+  listing
+}
 
 // `runs` has a list for each requirement, in the same order.
 pub fn dossiers(
   requirements: [Requirement],
   approvals: [Approval],
+  statements: [Statement],
   take runs: List<List<Run>>,
 ) -> List<Dossier> {
   require runs.size == requirements.size
@@ -79,16 +110,20 @@ pub fn dossiers(
     dossier.requirement == requirements[i]
       and dossier.approvals
         == approvals.filter(approval => approval.requirement == dossier.requirement.id)
+      and dossier.statements
+        == statements.filter(statement => statement.requirements.has(dossier.requirement.id))
       and dossier.runs == (old runs)[i]
   }
 
   approvals_of = approvals.group_by(approval => approval.requirement)
+  statements_of = statements_by_requirement(statements)
   var made = List<Dossier>()
   for at, its_runs in take runs {
     requirement = requirements[at]
     made.push(Dossier {
       requirement,
       approvals: approvals_of.get(requirement.id) else [],
+      statements: statements_of.get(requirement.id) else [],
       runs: its_runs,
     })
   }
@@ -96,5 +131,6 @@ pub fn dossiers(
   made
 }
 
-// The hardware configuration that's being certified, and the time of the report.
-pub data Target { hardware: Id, now: Moment }
+// The hardware configuration that's being certified, the time of the report, and whether it takes
+// credit for tests on similar hardware.
+pub data Target { hardware: Id, now: Moment, takes_credit: Bool = false }

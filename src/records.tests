@@ -25,6 +25,7 @@ fn is_read_as_each_id(id: Text) -> List<Bool> {
   requirement = samples.requirement("R1", ["R2"], ["P1"])
   ["R1", "R2", "P1"].map(was => is_read(requirement, was, id))
     + ["AP-1", "R1"].map(was => is_read(samples.approval(2, 3), was, id))
+    + ["S1", "CFG-A", "CFG-B", "R1"].map(was => is_read(samples.similarity(), was, id))
     + ["failed-1", "P1", "R1", "CFG-B"].map(was => is_read(samples.run(:failed, 1), was, id))
     + [is_read(Procedure { id: "P1", title: "Bench" }, "P1", id)]
 }
@@ -52,6 +53,18 @@ test "an approver's name has something to read" {
   for name in ["Ines{unseen}Roy", "辻\u{e0100}"] {
     expect is_read(samples.approval(2, 3), "Ines Roy", name)
   }
+}
+
+test "a requirement gets each statement that lists it, once and in order" {
+  statements: List<Statement> = [
+    Frozen.of(samples.similarity("S2", listing: ["R1", "absent", "R2", "R1"])),
+    Frozen.of(samples.similarity("S3", listing: [])),
+    Frozen.of(samples.similarity("S1", listing: ["R1", "r3"])),
+  ]
+  requirements = ["R1", "R2", "R3"].map(id => samples.requirement(id))
+  made = dossiers(requirements, [], statements, [[], [], []])
+  expect made.map(dossier => dossier.statements.map(statement => statement.id))
+    == [["S2", "S1"], ["S2"], []]
 }
 
 // Returns each character that an id can have inside it.

@@ -1,9 +1,10 @@
-// The server that keeps the editions of the requirements, and the approvals of their rewordings.
+// The server that keeps the editions of the requirements, the approvals of their rewordings and the
+// similarity statements.
 import error
 import json { Json }
 import settings
 import web
-import ./records { Approval, Id, Requirement }
+import ./records { Approval, Id, Requirement, Similarity }
 import ./service { Page }
 
 pub type RequirementsServer { api: web.Client }
@@ -66,6 +67,20 @@ pub fn RequirementsServer.approvals(self, edition: Id) -> List<Approval> {
     approval => approval.id,
     offset => {
       service.get<Page<Approval>>(@api, "/editions/{edition}/approvals?offset={offset}")
+    },
+  )
+}
+
+pub fn RequirementsServer.similarities(self, edition: Id) -> List<Similarity> {
+  claim if succeeds { service.get never failed }
+  claim if succeeds {
+    any service.whole_list<Similarity> returned list { identical(result, list) }
+  }
+
+  service.whole_list<Similarity>(
+    similarity => similarity.id,
+    offset => {
+      service.get<Page<Similarity>>(@api, "/editions/{edition}/similarities?offset={offset}")
     },
   )
 }

@@ -1,5 +1,5 @@
 // Records for the tests. Unless a test says otherwise, they're about revision 3 on hardware CFG-B.
-import ./records { Approval, Dossier, Id, Outcome, Requirement, Revision, Run, Target }
+import ./records { Approval, Dossier, Id, Outcome, Requirement, Revision, Run, Similarity, Target }
 
 pub fn day(number: u16) -> Moment { Moment.epoch() + 24h * Int(number) }
 
@@ -11,6 +11,21 @@ pub fn requirement(id: Id, children: List<Id> = [], procedures: List<Id> = []) -
 
 pub fn approval(from_revision: Revision, to_revision: Revision) -> Approval {
   Approval { id: "AP-1", requirement: "R1", from_revision, to_revision, approved_by: "Ines Roy" }
+}
+
+pub fn similarity(
+  id: Id = "S1",
+  from: Id = "CFG-A",
+  to: Id = "CFG-B",
+  listing: List<Id> = ["R1"],
+) -> Similarity {
+  Similarity {
+    id,
+    from_hardware: from,
+    to_hardware: to,
+    requirements: listing,
+    approved_by: "Engineering",
+  }
 }
 
 pub fn run(
