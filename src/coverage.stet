@@ -1,6 +1,6 @@
 // Decides whether a run covered the wording and the hardware that are being certified.
 import ./promises
-import ./records { Approval, Dossier, Revision, Run, Target, looks_alike }
+import ./records { Approval, Dossier, Revision, Run, Statement, Target, looks_alike }
 
 // Why a pass doesn't count. The nearest misses come first.
 pub type Objection =
@@ -17,6 +17,23 @@ pub fn approval_for(dossier: Dossier, tested: Revision) -> Approval? {
   if tested >= current { return none }
   dossier.approvals.first_where(approval => {
     approval.from_revision == tested and approval.to_revision == current
+  })
+}
+
+// Whether a statement credits its `from_hardware`, for the requirements that it lists.
+fn gives_credit(statement: Statement, target: Target) -> Bool {
+  target.takes_credit
+    and statement.to_hardware == target.hardware
+    and not looks_alike(statement.from_hardware, target.hardware)
+}
+
+// Returns the statement that brings in a failure on this run's hardware, however it's spelled.
+pub fn statement_for_failure(dossier: Dossier, run: Run, target: Target) -> Statement? {
+  claim promises.is_statement_for_failure(dossier, run, result, target)
+
+  name = try run.hardware
+  dossier.statements.first_where(statement => {
+    looks_alike(name, statement.from_hardware) and gives_credit(statement, target)
   })
 }
 
@@ -49,7 +66,11 @@ pub fn is_applicable_failure(dossier: Dossier, run: Run, target: Target) -> Bool
   claim if run.outcome is :failed and objection(dossier, run, target) is none { result }
 
   if run.outcome is not :failed { return false }
-  if run.hardware is some(name) and not looks_alike(name, target.hardware) { return false }
+  if run.hardware is some(name)
+      and not looks_alike(name, target.hardware)
+      and statement_for_failure(dossier, run, target) is none {
+    return false
+  }
 
   current = dossier.requirement.revision
   tested = run.revision else return true

@@ -1,4 +1,4 @@
-import ./samples { approval, dossier, run, target }
+import ./samples { approval, crediting, dossier, run, similarity, target }
 
 fn objection_to(pass: Run, approvals: List<Approval> = []) -> Objection? {
   objection(dossier(approvals: approvals), pass, target())
@@ -49,4 +49,28 @@ test "a failure applies unless it records other hardware or wording" {
 test "an approval brings in failures from the approved wording up to the edition's" {
   revision = each(0..5)
   expect applies(run(:failed, 1, revision: revision), [approval(1, 3)]) == (1 <= revision <= 3)
+}
+
+test "a failure on credited hardware applies however it's spelled, but only with the option" {
+  subject = dossier(similarities: [similarity()])
+  failure = run(:failed, 1, hardware: each("CFG-A", "cfg a"))
+  expect is_applicable_failure(subject, failure, crediting())
+  expect not is_applicable_failure(subject, failure, target())
+  expect not is_applicable_failure(subject, Run { ..failure, revision: 2 }, crediting())
+  expect not is_applicable_failure(subject, Run { ..failure, hardware: "CFG.A" }, crediting())
+}
+
+test "a failure is brought in by the first statement from its hardware to exactly the chosen one" {
+  subject = dossier(similarities: [
+    similarity("S1", to: "cfg-b"),
+    similarity("S2", from: "CFG-B", to: "CFG-A"),
+    similarity("S3", from: "cfg-b"),
+    similarity("S4", from: "cfg_a"),
+    similarity("S5"),
+  ])
+  expect statement_for_failure(subject, run(:failed, 1, hardware: "CFG-A"), crediting())?.id == "S4"
+
+  // These apply with no statement, so none is named.
+  failure = run(:failed, 1, hardware: each(some("CFG-B"), some("cfg-b"), none))
+  expect statement_for_failure(subject, failure, crediting()) is none
 }

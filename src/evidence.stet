@@ -1,7 +1,7 @@
 // Weighs the runs of one requirement, and says what they show and what's lacking.
 import ./coverage { Objection }
 import ./promises
-import ./records { Approval, Dossier, Id, Revision, Run, Target }
+import ./records { Approval, Dossier, Id, Revision, Run, Statement, Target }
 
 // A pass that stands, with the approval that it needs if it was against older wording.
 pub data Evidence { pass: Run, approval: Approval? }
@@ -12,7 +12,7 @@ pub type Gap =
   | unknown_procedure(Id)
   | no_pass(procedure: Id)
   | rejected_pass(Run, Objection)
-  | failure(Run, older_pass: Run?)  // with a later pass whose wording is too old to clear it
+  | failure(Run, Statement?, older_pass: Run?)  // with what made it apply, and a later pass
   | missing_child(Id)
   | unsatisfied_child(Id)
   | circular
@@ -114,6 +114,10 @@ fn evidence_from(dossier: Dossier, pass: Run) -> Evidence {
   Evidence { pass, approval: coverage.approval_for(dossier, tested) }
 }
 
+fn gap_from(dossier: Dossier, failure: Run, older_pass: Run?, target: Target) -> Gap {
+  :failure(failure, coverage.statement_for_failure(dossier, failure, target), older_pass)
+}
+
 fn assess_linked(dossier: Dossier, catalog: Set<Id>, target: Target) -> Assessment {
   claim result.gaps.is_empty() == every procedure in dossier.requirement.procedures {
     promises.is_passing(dossier, procedure, catalog, target)
@@ -149,7 +153,7 @@ fn assess_linked(dossier: Dossier, catalog: Set<Id>, target: Target) -> Assessme
 
     match standing(dossier, procedure, target) {
       :passed(pass) => evidence.push(evidence_from(dossier, pass))
-      :failed(failure, older_pass) => gaps.push(:failure(failure, older_pass))
+      :failed(failure, older_pass) => gaps.push(gap_from(dossier, failure, older_pass, target))
       :unproven => gaps.push(nearest_miss(dossier, procedure, target))
     }
   }
@@ -165,14 +169,15 @@ fn unlinked_failures(dossier: Dossier, target: Target) -> List<Gap> {
   }
 
   claim every gap in result {
-    gap is :failure(failure, older_pass)
+    gap is :failure(failure, statement, older_pass)
       and promises.is_true_failure(dossier, failure, older_pass, target)
+      and promises.is_statement_for_failure(dossier, failure, statement, target)
   }
 
   Set.of(dossier.runs.map(run => run.procedure)).keys().filter_map(procedure => {
     if dossier.requirement.procedures.has(procedure) { return none }
     :failed(failure, older_pass) = standing(dossier, procedure, target) else return none
-    Gap.failure(failure, older_pass)
+    gap_from(dossier, failure, older_pass, target)
   })
 }
 

@@ -38,7 +38,7 @@ test "a failure overrides an earlier or simultaneous pass, even an approved one"
   pass = run(:passed, 5, revision: each(2, 3))
   failure = run(:failed, each(5, 6), revision: each(2, 3))
   expect assessed(dossier([failure, pass], [approval(2, 3)]))
-    == Assessment { evidence: [], gaps: [:failure(failure, none)] }
+    == Assessment { evidence: [], gaps: [:failure(failure, none, none)] }
 }
 
 test "a failure on other hardware, or a voided run, overrides nothing" {
@@ -57,7 +57,7 @@ test "a failure is cleared only by a valid pass of the same procedure" {
     run(:passed, 60_000),
     run(:voided, 3),
   )
-  expect gaps_in(dossier([run(:passed, 1), failure, retest])) == [:failure(failure, none)]
+  expect gaps_in(dossier([run(:passed, 1), failure, retest])) == [:failure(failure, none, none)]
 }
 
 test "a gap cites the latest open failure and the latest older pass, linked or not" {
@@ -76,7 +76,7 @@ test "a gap cites the latest open failure and the latest older pass, linked or n
     run(:passed, 60_000, procedure, revision: 2),
   ]
   expect gaps_in(dossier(each(runs, runs.reversed()), [approval(1, 3), approval(2, 3)]))
-    == [:failure(failure, older_pass)]
+    == [:failure(failure, none, older_pass)]
 }
 
 test "once a failure is cleared, the latest pass is cited, even if its wording is older" {
@@ -93,7 +93,7 @@ test "each linked procedure needs a pass, and counts once" {
 test "a procedure that isn't linked can fail a requirement, but can't satisfy it" {
   failure = run(:failed, 2, procedure: "P2")
   retest = run(:passed, 3, procedure: "P2")
-  expect gaps_in(dossier([run(:passed, 1), failure])) == [:failure(failure, none)]
+  expect gaps_in(dossier([run(:passed, 1), failure])) == [:failure(failure, none, none)]
   expect gaps_in(dossier([run(:passed, 1), failure, retest])).is_empty()
   expect gaps_in(dossier([retest])) == [:no_pass("P1")]
 }

@@ -521,3 +521,27 @@ test "several pages of statements are read twice, and an endless list stops at i
     expect since.outgoing_calls("GET /editions/ED-7/similarities").size == calls
   })
 }
+
+// Returns what the report says of `run_in(month, outcome, hardware: hardware)`.
+fn told(month: Int, outcome: Outcome, hardware: Str) -> Text {
+  "run T{month} of P {outcome.name} at 2026-0{month}-01T00:00:00Z against revision 1 on {hardware}"
+}
+
+fn expect_only_gap(kind: Str, detail: Str) {
+  with_servers(() => {
+    stdout = "Edition ED-7 on CFG-B: 0 of 1 satisfied, 1 gap, 0 unlinked tests.\n"
+    expect run_command(with_credit) == CommandResult { exit_code: 1, stdout }
+    expect saved_rows("evidence")[0][5].is_empty()
+    expect saved_rows("gaps") == [["R", kind, detail, "ED-7", "CFG-B"]]
+  })
+}
+
+test "a failure on credited hardware overrides a pass on the chosen one, and names its statement" {
+  hardware: Id = each("CFG-A", "cfg a")
+  serve_one(1, [run_in(1, :passed), run_in(2, :failed, hardware: hardware)])
+  Peers.similarities = [statement()]
+  expect_only_gap(
+    "failed",
+    "{told(2, :failed, hardware)}, which applies under S1, and no later pass of P counts",
+  )
+}

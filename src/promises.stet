@@ -2,12 +2,37 @@
 // `looks_alike`, which is only tested.
 import ./coverage { Objection }
 import ./evidence { Evidence, Gap }
-import ./records { Approval, Dossier, Id, Run, Target, looks_alike }
+import ./records { Approval, Dossier, Id, Run, Statement, Target, looks_alike }
 
 pub spec fn is_approved(dossier: Dossier, revision: Int) -> Bool {
   any approval in dossier.approvals {
     approval.from_revision == revision and approval.to_revision == dossier.requirement.revision
   }
+}
+
+// Whether a statement credits the hardware that it's from. A dossier's statements are those that
+// list its requirement.
+pub spec fn is_in_force(statement: Statement, target: Target) -> Bool {
+  target.takes_credit
+    and statement.to_hardware == target.hardware
+    and not looks_alike(statement.from_hardware, target.hardware)
+}
+
+// Whether the statement credits this run's hardware, or a name that looks like it.
+pub spec fn brings_in(statement: Statement, run: Run, target: Target) -> Bool {
+  is_in_force(statement, target)
+    and run.hardware is some(name)
+    and looks_alike(name, statement.from_hardware)
+}
+
+// Whether this is what to name beside the failure: the first statement that brings it in, if any.
+pub spec fn is_statement_for_failure(
+  dossier: Dossier,
+  failure: Run,
+  named: Statement?,
+  target: Target,
+) -> Bool {
+  named == dossier.statements.first_where(statement => brings_in(statement, failure, target))
 }
 
 // A pass counts if it was on the right hardware, against the edition's wording or an approved older
@@ -22,7 +47,7 @@ pub spec fn is_valid_pass(dossier: Dossier, run: Run, target: Target) -> Bool {
 }
 
 // A failure applies unless its record shows that it was about other hardware or other wording.
-// A name that looks like the chosen one doesn't show that.
+// A name that looks like the chosen one, or like a credited one, doesn't show that.
 pub spec fn is_applicable_failure(dossier: Dossier, run: Run, target: Target) -> Bool {
   current = dossier.requirement.revision
   is_in_range = match run.revision {
@@ -34,7 +59,8 @@ pub spec fn is_applicable_failure(dossier: Dossier, run: Run, target: Target) ->
 
   run.outcome is :failed
     and (run.hardware is none
-      or (run.hardware is some(name) and looks_alike(name, target.hardware)))
+      or (run.hardware is some(name) and looks_alike(name, target.hardware))
+      or any statement in dossier.statements { brings_in(statement, run, target) })
     and is_in_range
 }
 
@@ -204,7 +230,10 @@ pub spec fn is_true_gap(dossier: Dossier, gap: Gap, catalog: Set<Id>, target: Ta
         and is_true_objection(dossier, pass, target, why)
         and not has_valid_pass(dossier, pass.procedure, target)
     }
-    :failure(failure, older_pass) => is_true_failure(dossier, failure, older_pass, target)
+    :failure(failure, statement, older_pass) => {
+      is_true_failure(dossier, failure, older_pass, target)
+        and is_statement_for_failure(dossier, failure, statement, target)
+    }
     :missing_child(_) | :unsatisfied_child(_) | :circular => false
   }
 }

@@ -5,6 +5,8 @@ pub fn day(number: u16) -> Moment { Moment.epoch() + 24h * Int(number) }
 
 pub fn target() -> Target { Target { hardware: "CFG-B", now: day(100) } }
 
+pub fn crediting() -> Target { Target { ..target(), takes_credit: true } }
+
 pub fn requirement(id: Id, children: List<Id> = [], procedures: List<Id> = []) -> Requirement {
   Requirement { id, revision: 3, text: "{id} shall hold.", children, procedures }
 }
@@ -44,6 +46,8 @@ pub fn dossier(
   runs: List<Run> = [],
   approvals: List<Approval> = [],
   procedures: List<Id> = ["P1"],
+  similarities: List<Similarity> = [],
 ) -> Dossier {
-  Dossier { requirement: requirement("R1", procedures: procedures), approvals, runs }
+  statements = similarities.map(listed => Frozen.of(listed))
+  Dossier { requirement: requirement("R1", procedures: procedures), approvals, statements, runs }
 }

@@ -3,7 +3,7 @@ import time
 import ./coverage { Objection }
 import ./evidence { Evidence, Gap }
 import ./matrix { Row }
-import ./records { Procedure, Run }
+import ./records { Procedure, Run, Statement }
 
 pub data Table {
   name: Text,   // for a file, and for the style sheet
@@ -67,6 +67,16 @@ table explain(objection: Objection) -> (Str, Str) {
   :other_hardware      => ("wrong hardware", "that isn't the hardware being certified")
 }
 
+fn failure_detail(run: Run, statement: Statement?, older_pass: Run?) -> Text {
+  cause = if statement is some(applied) { ", which applies under {applied.id}" } else { "" }
+  sequel = match older_pass {
+    none => "no later pass of {run.procedure} counts"
+    some(pass) => "{citation(pass)}, but that's older wording"
+  }
+
+  "{citation(run)}{cause}, and {sequel}"
+}
+
 // Returns a gap's kind, of which there are few enough to filter by, and its details.
 fn describe(gap: Gap) -> (Text, Text) {
   match gap {
@@ -76,10 +86,7 @@ fn describe(gap: Gap) -> (Text, Text) {
       (kind, reason) = explain(objection)
       (kind, "{citation(pass)}, but {reason}")
     }
-    :failure(run, none) =>
-      ("failed", "{citation(run)}, and no later pass of {run.procedure} counts")
-    :failure(run, some(pass)) =>
-      ("failed", "{citation(run)}, and {citation(pass)}, but that's older wording")
+    :failure(run, statement, older_pass) => ("failed", failure_detail(run, statement, older_pass))
     :unknown_procedure(procedure) => ("broken link", "{procedure} isn't on the test server")
     :missing_child(child) => ("broken link", "its child {child} isn't in this edition")
     :circular => ("broken link", "its breakdown leads back to itself")
