@@ -27,6 +27,15 @@ fn gives_credit(statement: Statement, target: Target) -> Bool {
     and not looks_alike(statement.from_hardware, target.hardware)
 }
 
+// Returns the statement that lets a pass on this run's hardware count, which takes the exact name.
+pub fn statement_for_pass(dossier: Dossier, run: Run, target: Target) -> Statement? {
+  claim promises.is_statement_for_pass(dossier, run, result, target)
+
+  dossier.statements.first_where(statement => {
+    run.hardware == statement.from_hardware and gives_credit(statement, target)
+  })
+}
+
 // Returns the statement that brings in a failure on this run's hardware, however it's spelled.
 pub fn statement_for_failure(dossier: Dossier, run: Run, target: Target) -> Statement? {
   claim promises.is_statement_for_failure(dossier, run, result, target)
@@ -42,7 +51,9 @@ pub fn objection(dossier: Dossier, run: Run, target: Target) -> Objection? {
   claim if result is some(why) { promises.is_true_objection(dossier, run, target, why) }
 
   hardware = run.hardware else return :unrecorded_hardware
-  if hardware != target.hardware { return :other_hardware }
+  if hardware != target.hardware and statement_for_pass(dossier, run, target) is none {
+    return :other_hardware
+  }
 
   current = dossier.requirement.revision
   tested = run.revision else return :unrecorded_wording

@@ -74,3 +74,11 @@ test "a failure is brought in by the first statement from its hardware to exactl
   failure = run(:failed, 1, hardware: each(some("CFG-B"), some("cfg-b"), none))
   expect statement_for_failure(subject, failure, crediting()) is none
 }
+
+test "a pass on credited hardware is judged as one on the chosen hardware is" {
+  subject = dossier(approvals: [approval(1, 3)], similarities: [similarity()])
+  pass = run(:passed, each(100, 101), revision: each(none, some(1), some(2), some(3), some(4)))
+  credited = Run { ..pass, hardware: "CFG-A" }
+  expect objection(subject, credited, crediting()) == objection(subject, pass, target())
+  expect objection(subject, credited, target()) == :other_hardware
+}

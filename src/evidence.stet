@@ -1,10 +1,13 @@
 // Weighs the runs of one requirement, and says what they show and what's lacking.
 import ./coverage { Objection }
 import ./promises
-import ./records { Approval, Dossier, Id, Revision, Run, Statement, Target }
+import ./records { Approval, Dossier, Id, Revision, Run, Statement, Target, bare_spelling }
 
 // A pass that stands, with the approval that it needs if it was against older wording.
 pub data Evidence { pass: Run, approval: Approval? }
+
+// A later pass that counts, and why it doesn't clear a failure.
+pub type Retest = on_other_hardware(Run) | against_older_wording(Run)
 
 // A reason why a requirement isn't satisfied.
 pub type Gap =
@@ -12,7 +15,7 @@ pub type Gap =
   | unknown_procedure(Id)
   | no_pass(procedure: Id)
   | rejected_pass(Run, Objection)
-  | failure(Run, Statement?, older_pass: Run?)  // with what made it apply, and a later pass
+  | failure(Run, Statement?, Retest?)  // with the statement that made it apply, if one did
   | missing_child(Id)
   | unsatisfied_child(Id)
   | circular
@@ -20,22 +23,43 @@ pub type Gap =
 pub data Assessment { evidence: List<Evidence>, gaps: List<Gap> }
 
 // What the runs of one procedure come to.
-type Standing = passed(Run) | failed(Run, older_pass: Run?) | unproven
+type Standing = passed(Run) | failed(Run, retest: Run?) | unproven
 
-spec fn is_left_open(runs: [Run], failure: Run, current: Revision) -> Bool {
+// A build of the hardware, as the bare spelling that all of its names share.
+type Build = List<Char>
+
+fn build_of(run: Run, chosen: Id) -> Build { bare_spelling(run.hardware else chosen) }
+
+// Whether a valid pass was on hardware that can clear the failure. No credited hardware looks like
+// the chosen one, so a valid pass on that build has its exact name.
+fn can_answer(pass: Run, failure: Run, chosen: Id) -> Bool {
+  build = build_of(pass, chosen)
+  build == bare_spelling(chosen) or build == build_of(failure, chosen)
+}
+
+spec fn is_left_open(runs: [Run], failure: Run, current: Revision, chosen: Id) -> Bool {
   failure.outcome is not :passed and every pass in runs {
-    if pass.outcome is :passed and pass.finished_at > failure.finished_at {
+    if pass.outcome is :passed
+        and pass.finished_at > failure.finished_at
+        and can_answer(pass, failure, chosen) {
       (pass.revision else current) < (failure.revision else current)
     }
   }
 }
 
+fn has_passed(newest_passed: Map<Build, Revision>, build: Build, tested: Revision) -> Bool {
+  newest_passed.get(build) is some(passed) and passed >= tested
+}
+
 // Returns the latest failure that no pass has cleared, given one procedure's valid passes and
 // applicable failures.
-fn last_open_failure(runs: [Run], current: Revision) -> Run? {
-  claim if result is some(failure) { runs.has(failure) and is_left_open(runs, failure, current) }
+fn last_open_failure(runs: [Run], current: Revision, chosen: Id) -> Run? {
+  claim if result is some(failure) {
+    runs.has(failure) and is_left_open(runs, failure, current, chosen)
+  }
+
   claim every run in runs {
-    if is_left_open(runs, run, current) {
+    if is_left_open(runs, run, current, chosen) {
       result is some(failure) and failure.finished_at >= run.finished_at
     }
   }
@@ -43,24 +67,31 @@ fn last_open_failure(runs: [Run], current: Revision) -> Run? {
   // A pass doesn't clear a failure of the same instant, so the failure has to be met first.
   latest_first = runs.sorted_by(run => (-run.finished_at.micros(), run.outcome is :passed))
 
-  var newest_passed: Revision? = none
+  chosen_build = bare_spelling(chosen)
+  var newest_passed = Map<Build, Revision>()
   for at, run in latest_first {
     invariant every seen in latest_first[..at] {
-      newest_passed is some(passed) and (seen.revision else current) <= passed
+      has_passed(newest_passed, chosen_build, seen.revision else current)
+        or has_passed(newest_passed, build_of(seen, chosen), seen.revision else current)
     }
 
-    invariant if newest_passed is some(passed) {
+    invariant every build, passed in newest_passed {
       any seen in latest_first[..at] {
-        seen.outcome is :passed and (seen.revision else current) == passed
+        seen.outcome is :passed
+          and build_of(seen, chosen) == build
+          and (seen.revision else current) == passed
       }
     }
 
-    invariant every seen in latest_first[..at] { not is_left_open(runs, seen, current) }
+    invariant every seen in latest_first[..at] { not is_left_open(runs, seen, current, chosen) }
 
     tested = run.revision else current
-    if newest_passed is some(passed) and passed >= tested { continue }
+    if has_passed(newest_passed, chosen_build, tested) { continue }
+
+    build = build_of(run, chosen)
+    if has_passed(newest_passed, build, tested) { continue }
     if run.outcome is not :passed { return run }
-    newest_passed = tested
+    newest_passed[build] = tested
   }
 
   none
@@ -68,9 +99,8 @@ fn last_open_failure(runs: [Run], current: Revision) -> Run? {
 
 fn standing(dossier: Dossier, procedure: Id, target: Target) -> Standing {
   claim (result is :failed(_, _)) == promises.has_open_failure(dossier, procedure, target)
-  claim if result is :failed(failure, older_pass) {
-    failure.procedure == procedure
-      and promises.is_true_failure(dossier, failure, older_pass, target)
+  claim if result is :failed(failure, retest) {
+    failure.procedure == procedure and promises.is_true_failure(dossier, failure, retest, target)
   }
 
   claim if result is :unproven { not promises.has_valid_pass(dossier, procedure, target) }
@@ -89,7 +119,7 @@ fn standing(dossier: Dossier, procedure: Id, target: Target) -> Standing {
 
   last_pass = runs.filter(run => run.outcome is :passed).max_by(run => run.finished_at)
 
-  match (last_pass, last_open_failure(runs, dossier.requirement.revision)) {
+  match (last_pass, last_open_failure(runs, dossier.requirement.revision, target.hardware)) {
     (some(pass), some(failure)) if pass.finished_at > failure.finished_at => :failed(failure, pass)
     (_, some(failure)) => :failed(failure, none)
     (some(pass), none) => :passed(pass)
@@ -114,8 +144,14 @@ fn evidence_from(dossier: Dossier, pass: Run) -> Evidence {
   Evidence { pass, approval: coverage.approval_for(dossier, tested) }
 }
 
-fn gap_from(dossier: Dossier, failure: Run, older_pass: Run?, target: Target) -> Gap {
-  :failure(failure, coverage.statement_for_failure(dossier, failure, target), older_pass)
+fn gap_from(dossier: Dossier, failure: Run, later_pass: Run?, target: Target) -> Gap {
+  retest: Retest? = match later_pass {
+    none => none
+    some(pass) if can_answer(pass, failure, target.hardware) => :against_older_wording(pass)
+    some(pass) => :on_other_hardware(pass)
+  }
+
+  :failure(failure, coverage.statement_for_failure(dossier, failure, target), retest)
 }
 
 fn assess_linked(dossier: Dossier, catalog: Set<Id>, target: Target) -> Assessment {
@@ -153,7 +189,7 @@ fn assess_linked(dossier: Dossier, catalog: Set<Id>, target: Target) -> Assessme
 
     match standing(dossier, procedure, target) {
       :passed(pass) => evidence.push(evidence_from(dossier, pass))
-      :failed(failure, older_pass) => gaps.push(gap_from(dossier, failure, older_pass, target))
+      :failed(failure, retest) => gaps.push(gap_from(dossier, failure, retest, target))
       :unproven => gaps.push(nearest_miss(dossier, procedure, target))
     }
   }
@@ -168,16 +204,12 @@ fn unlinked_failures(dossier: Dossier, target: Target) -> List<Gap> {
       or not promises.has_open_failure(dossier, run.procedure, target)
   }
 
-  claim every gap in result {
-    gap is :failure(failure, statement, older_pass)
-      and promises.is_true_failure(dossier, failure, older_pass, target)
-      and promises.is_statement_for_failure(dossier, failure, statement, target)
-  }
+  claim every gap in result { promises.is_true_failure_gap(dossier, gap, target) }
 
   Set.of(dossier.runs.map(run => run.procedure)).keys().filter_map(procedure => {
     if dossier.requirement.procedures.has(procedure) { return none }
-    :failed(failure, older_pass) = standing(dossier, procedure, target) else return none
-    gap_from(dossier, failure, older_pass, target)
+    :failed(failure, retest) = standing(dossier, procedure, target) else return none
+    gap_from(dossier, failure, retest, target)
   })
 }
 

@@ -1,4 +1,5 @@
-import ./samples { approval, dossier, run, target }
+import ./records { Similarity }
+import ./samples { approval, crediting, dossier, run, similarity, target }
 
 fn assessed(subject: Dossier) -> Assessment {
   catalog: List<Id> = ["P1", "P2"]
@@ -76,7 +77,7 @@ test "a gap cites the latest open failure and the latest older pass, linked or n
     run(:passed, 60_000, procedure, revision: 2),
   ]
   expect gaps_in(dossier(each(runs, runs.reversed()), [approval(1, 3), approval(2, 3)]))
-    == [:failure(failure, none, older_pass)]
+    == [:failure(failure, none, :against_older_wording(older_pass))]
 }
 
 test "once a failure is cleared, the latest pass is cited, even if its wording is older" {
@@ -122,4 +123,56 @@ test "a gap cites the pass that came nearest to counting" {
   nearest = run(:passed, 2, revision: 2)
   runs: List<Run> = [run(:passed, 1, revision: 2), nearest, run(:passed, 3, hardware: "CFG-A")]
   expect gaps_in(dossier(runs)) == [:rejected_pass(nearest, :older_wording)]
+}
+
+// ## With S1 from CFG-A, S2 from cfg_a and S3 from CFG-X
+
+fn with_credit(runs: List<Run>, approvals: List<Approval> = []) -> Assessment {
+  similarities: List<Similarity> = [
+    similarity("S1"),
+    similarity("S2", from: "cfg_a"),
+    similarity("S3", from: "CFG-X"),
+  ]
+  catalog: List<Id> = ["P1", "P2"]
+  assess(dossier(runs, approvals, similarities: similarities), Set.of(catalog), crediting())
+}
+
+test "a failure is cleared on the chosen hardware, or on credited hardware that looks like its own" {
+  procedure: Id = each("P1", "P2")
+  (failed_on, cleared_on) = each(
+    (none, "CFG-B"),
+    (some("CFG-B"), "CFG-B"),
+    (some("cfg-b"), "CFG-B"),
+    (some("CFG-A"), "CFG-B CFG-A cfg_a"),
+    (some("cfg a"), "CFG-B CFG-A cfg_a"),
+    (some("CFG-X"), "CFG-B CFG-X"),
+  )
+  passed_on: Id = each("CFG-B", "cfg-b", "CFG-A", "cfg_a", "cfg a", "CFG-X")
+  gaps = with_credit([
+    run(:passed, 1),
+    run(:failed, 2, procedure, hardware: failed_on.map(name => copy name)),
+    run(:passed, 3, procedure, hardware: passed_on),
+  ]).gaps
+  expect gaps.is_empty() == cleared_on.words().has(passed_on)
+}
+
+test "a retest that misses both conditions is said to be on other hardware" {
+  failure = run(:failed, 1, hardware: "CFG-A")
+  retest = run(:passed, 2, revision: 2, hardware: each("CFG-B", "cfg_a", "CFG-X"))
+  named: Retest = if retest.hardware == "CFG-X" {
+    :on_other_hardware(retest)
+  } else {
+    :against_older_wording(retest)
+  }
+
+  expect with_credit([failure, retest], [approval(2, 3)]).gaps
+    == [:failure(failure, Frozen.of(similarity("S1")), named)]
+}
+
+test "one pass's wording and another's hardware don't add up to a retest" {
+  failure = run(:failed, 1)
+  latest = run(:passed, 3, hardware: "CFG-A")
+  runs: List<Run> = [failure, run(:passed, 2, revision: 2), latest]
+  expect with_credit(each(runs, runs.reversed()), [approval(2, 3)]).gaps
+    == [:failure(failure, none, :on_other_hardware(latest))]
 }

@@ -545,3 +545,51 @@ test "a failure on credited hardware overrides a pass on the chosen one, and nam
     "{told(2, :failed, hardware)}, which applies under S1, and no later pass of P counts",
   )
 }
+
+test "a statement credits only its exact hardware, one step towards exactly the chosen one" {
+  near_misses: List<(Id, List<Similarity>)> = [
+    ("cfg-a", [statement()]),
+    ("CFG-A", [statement(to: "cfg-b")]),
+    ("CFG-A", [statement(from: "CFG-B", to: "CFG-A")]),
+    ("CFG-A", [statement(to: "CFG-X"), statement("S2", from: "CFG-X")]),
+    ("cfg-b", [statement(from: "cfg-b")]),
+  ]
+  (hardware, similarities) = each(near_misses)
+  serve_one(1, [run_in(1, :passed, hardware: hardware)])
+  Peers.similarities = similarities
+  expect_only_gap(
+    "wrong hardware",
+    "{told(1, :passed, hardware)}, but that isn't the hardware being certified",
+  )
+}
+
+test "a credited pass against older wording is outdated without an approval" {
+  serve_one(2, [run_in(1, :passed, hardware: "CFG-A")])
+  Peers.approvals = []
+  Peers.similarities = [statement()]
+  expect_only_gap(
+    "outdated",
+    "{told(1, :passed, "CFG-A")}, but no approval carries that wording over to this edition",
+  )
+}
+
+test "a credited pass doesn't clear a failure on the chosen hardware, or on none" {
+  (hardware, shown) = each((some("CFG-B"), "CFG-B"), (none, "unrecorded hardware"))
+  failure = Run { ..run_in(1, :failed), hardware: hardware.map(name => copy name) }
+  serve_one(1, [failure, run_in(2, :passed, hardware: "CFG-A")])
+  Peers.similarities = [statement()]
+  expect_only_gap(
+    "failed",
+    "{told(1, :failed, shown)}, and {told(2, :passed, "CFG-A")}, but that's other hardware",
+  )
+}
+
+test "a pass on one credited build doesn't clear a failure on another" {
+  serve_one(1, [run_in(1, :failed, hardware: "CFG-X"), run_in(2, :passed, hardware: "CFG-A")])
+  Peers.similarities = [statement(), statement("S2", from: "CFG-X")]
+  expect_only_gap(
+    "failed",
+    "{told(1, :failed, "CFG-X")}, which applies under S2,"
+      + " and {told(2, :passed, "CFG-A")}, but that's other hardware",
+  )
+}

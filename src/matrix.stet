@@ -132,7 +132,7 @@ proof fn satisfied_rests_on_tests(
   dossiers: [Dossier],
   rows: [Row],
   levels: [Int],
-  hardware: Id,
+  target: Target,
   at: Int,
   depth: Int,
 ) {
@@ -142,7 +142,7 @@ proof fn satisfied_rests_on_tests(
     if row.gaps.is_empty() {
       children = dossiers[i].requirement.children
       are_children_listed(dossiers, dossiers[i].requirement)
-        and (children.size > 0 or promises.rests_on_tests(dossiers, dossiers[i], hardware, 0))
+        and (children.size > 0 or promises.rests_on_tests(dossiers, dossiers[i], target, 0))
         and every j, below in dossiers {
           if children.has(below.requirement.id) {
             rows[j].gaps.is_empty() and levels[j] < levels[i]
@@ -153,14 +153,14 @@ proof fn satisfied_rests_on_tests(
 
   require rows[at].gaps.is_empty(), levels[at] < depth
   decreases depth
-  claim promises.rests_on_tests(dossiers, dossiers[at], hardware, depth)
+  claim promises.rests_on_tests(dossiers, dossiers[at], target, depth)
 
   prove every j, below in dossiers {
     if dossiers[at].requirement.children.has(below.requirement.id) {
-      promises.rests_on_tests(dossiers, below, hardware, depth - 1)
+      promises.rests_on_tests(dossiers, below, target, depth - 1)
     }
   } by {
-    satisfied_rests_on_tests(dossiers, rows, levels, hardware, j, depth - 1)
+    satisfied_rests_on_tests(dossiers, rows, levels, target, j, depth - 1)
   }
 }
 
@@ -216,7 +216,7 @@ pub fn rows(dossiers: [Dossier], catalog: Set<Id>, target: Target) -> List<Row> 
   }
 
   // The harm: a pass is cited though its procedure failed a later wording, which it has never
-  // passed since. Wording that's newer than the edition's isn't being certified.
+  // passed since on this hardware. Wording that's newer than the edition's isn't being certified.
   claim every i, row in result {
     every shown in row.evidence {
       every failure in dossiers[i].runs {
@@ -228,6 +228,7 @@ pub fn rows(dossiers: [Dossier], catalog: Set<Id>, target: Target) -> List<Row> 
           any retest in dossiers[i].runs {
             retest.outcome is :passed
               and retest.procedure == failure.procedure
+              and retest.hardware == target.hardware
               and retest.finished_at > failure.finished_at
               and retest.revision is some(passed)
               and passed >= failed
@@ -237,10 +238,33 @@ pub fn rows(dossiers: [Dossier], catalog: Set<Id>, target: Target) -> List<Row> 
     }
   }
 
-  // The harm: a smallest requirement is signed off though it never passed on this hardware.
+  // The harm: credit is taken for another build's pass, though that build failed this wording, and
+  // neither it nor this one has passed since.
+  claim every i, row in result {
+    every shown in row.evidence {
+      every failure in dossiers[i].runs {
+        if row.is_satisfied()
+            and failure.outcome is :failed
+            and (shown.pass.hardware, failure.hardware) is (some(cited), some(failed))
+            and looks_alike(failed, cited)
+            and failure.revision == row.requirement.revision {
+          any retest in dossiers[i].runs {
+            retest.outcome is :passed
+              and retest.procedure == failure.procedure
+              and retest.finished_at > failure.finished_at
+              and retest.hardware is some(name)
+              and (name == target.hardware or looks_alike(name, failed))
+          }
+        }
+      }
+    }
+  }
+
+  // The harm: a smallest requirement is signed off though it never passed on this hardware, nor on
+  // any that a statement carries over to it.
   claim every i, row in result {
     if row.is_satisfied() and row.requirement.children.is_empty() {
-      any run in dossiers[i].runs { run.outcome is :passed and run.hardware == target.hardware }
+      promises.has_ever_passed(dossiers[i], target)
     }
   }
 
@@ -248,7 +272,7 @@ pub fn rows(dossiers: [Dossier], catalog: Set<Id>, target: Target) -> List<Row> 
   claim every i, row in result {
     if row.is_satisfied() {
       any depth: Int {
-        promises.rests_on_tests(dossiers, dossiers[i], target.hardware, depth)
+        promises.rests_on_tests(dossiers, dossiers[i], target, depth)
       }
     }
   }
@@ -266,10 +290,10 @@ pub fn rows(dossiers: [Dossier], catalog: Set<Id>, target: Target) -> List<Row> 
   spec levels = requirements.map(each => breakdown.level_of(requirements, each.id))
   prove every i, row in rolled {
     if row.is_satisfied() {
-      promises.rests_on_tests(dossiers, dossiers[i], target.hardware, levels[i] + 1)
+      promises.rests_on_tests(dossiers, dossiers[i], target, levels[i] + 1)
     }
   } by {
-    satisfied_rests_on_tests(dossiers, rolled, levels, target.hardware, i, levels[i] + 1)
+    satisfied_rests_on_tests(dossiers, rolled, levels, target, i, levels[i] + 1)
   }
 
   rolled

@@ -18,6 +18,26 @@ pub spec fn is_in_force(statement: Statement, target: Target) -> Bool {
     and not looks_alike(statement.from_hardware, target.hardware)
 }
 
+// Whether the statement credits this run's hardware, by its exact name.
+pub spec fn credits(statement: Statement, run: Run, target: Target) -> Bool {
+  is_in_force(statement, target) and run.hardware == statement.from_hardware
+}
+
+pub spec fn is_on_right_hardware(dossier: Dossier, run: Run, target: Target) -> Bool {
+  run.hardware == target.hardware
+    or any statement in dossier.statements { credits(statement, run, target) }
+}
+
+// Whether this is what to cite beside the pass: the first statement that credits it, if any.
+pub spec fn is_statement_for_pass(
+  dossier: Dossier,
+  pass: Run,
+  cited: Statement?,
+  target: Target,
+) -> Bool {
+  cited == dossier.statements.first_where(statement => credits(statement, pass, target))
+}
+
 // Whether the statement credits this run's hardware, or a name that looks like it.
 pub spec fn brings_in(statement: Statement, run: Run, target: Target) -> Bool {
   is_in_force(statement, target)
@@ -40,7 +60,7 @@ pub spec fn is_statement_for_failure(
 pub spec fn is_valid_pass(dossier: Dossier, run: Run, target: Target) -> Bool {
   current = dossier.requirement.revision
   run.outcome is :passed
-    and run.hardware == target.hardware
+    and is_on_right_hardware(dossier, run, target)
     and run.finished_at <= target.now
     and run.revision is some(tested)
     and (tested == current or (tested < current and is_approved(dossier, tested)))
@@ -85,10 +105,18 @@ pub spec fn is_retest(dossier: Dossier, pass: Run, failure: Run, target: Target)
     and pass.finished_at > failure.finished_at
 }
 
+// Whether a valid pass was on hardware that can clear the failure. A failure that doesn't record
+// its hardware is taken to be on the chosen one.
+pub spec fn can_answer(pass: Run, failure: Run, target: Target) -> Bool {
+  pass.hardware == target.hardware
+    or (pass.hardware is some(name) and looks_alike(name, failure.hardware else target.hardware))
+}
+
 // A failure that doesn't record its wording is taken to be against the edition's.
 pub spec fn is_cleared(dossier: Dossier, failure: Run, target: Target) -> Bool {
   any pass in dossier.runs {
     is_retest(dossier, pass, failure, target)
+      and can_answer(pass, failure, target)
       and pass.revision is some(tested)
       and tested >= (failure.revision else dossier.requirement.revision)
   }
@@ -170,7 +198,7 @@ pub spec fn is_verified(dossier: Dossier, catalog: Set<Id>, target: Target) -> B
 // hardware, and the date only when all else is right.
 pub spec fn is_true_objection(dossier: Dossier, run: Run, target: Target, why: Objection) -> Bool {
   current = dossier.requirement.revision
-  is_on_target = run.hardware == target.hardware
+  is_on_target = is_on_right_hardware(dossier, run, target)
   match why {
     :unrecorded_hardware => run.hardware is none
     :other_hardware => run.hardware is not none and not is_on_target
@@ -191,28 +219,41 @@ pub spec fn is_true_objection(dossier: Dossier, run: Run, target: Target, why: O
   }
 }
 
-// Whether this is the latest open failure of its procedure, and `older_pass` is the latest retest,
-// if there has been one. The failure is still open, so any retest was against older wording.
-pub spec fn is_true_failure(
-  dossier: Dossier,
-  failure: Run,
-  older_pass: Run?,
-  target: Target,
-) -> Bool {
+// Whether this is the latest open failure of its procedure, and `retest` is the latest retest, if
+// there has been one.
+pub spec fn is_true_failure(dossier: Dossier, failure: Run, retest: Run?, target: Target) -> Bool {
   is_open_failure(dossier, failure, target)
     and every other in dossier.runs {
       if other.procedure == failure.procedure and is_open_failure(dossier, other, target) {
         other.finished_at <= failure.finished_at
       }
     }
-    and if older_pass is some(named) {
+    and if retest is some(named) {
       dossier.runs.has(named) and is_retest(dossier, named, failure, target)
     }
     and every pass in dossier.runs {
       if is_retest(dossier, pass, failure, target) {
-        older_pass is some(named) and named.finished_at >= pass.finished_at
+        retest is some(named) and named.finished_at >= pass.finished_at
       }
     }
+}
+
+// Whether this is such a failure, with its statement, and the reason why its retest fell short.
+pub spec fn is_true_failure_gap(dossier: Dossier, gap: Gap, target: Target) -> Bool {
+  :failure(failure, statement, retest) = gap else return false
+  current = dossier.requirement.revision
+  is_statement_for_failure(dossier, failure, statement, target) and match retest {
+    none => is_true_failure(dossier, failure, none, target)
+    some(:on_other_hardware(pass)) => {
+      is_true_failure(dossier, failure, pass, target) and not can_answer(pass, failure, target)
+    }
+    some(:against_older_wording(pass)) => {
+      is_true_failure(dossier, failure, pass, target)
+        and can_answer(pass, failure, target)
+        and pass.revision is some(tested)
+        and tested < (failure.revision else current)
+    }
+  }
 }
 
 // Whether this is a gap in the requirement's own tests, and the records bear out what it says.
@@ -230,29 +271,37 @@ pub spec fn is_true_gap(dossier: Dossier, gap: Gap, catalog: Set<Id>, target: Ta
         and is_true_objection(dossier, pass, target, why)
         and not has_valid_pass(dossier, pass.procedure, target)
     }
-    :failure(failure, statement, older_pass) => {
-      is_true_failure(dossier, failure, older_pass, target)
-        and is_statement_for_failure(dossier, failure, statement, target)
-    }
+    :failure(_, _, _) => is_true_failure_gap(dossier, gap, target)
     :missing_child(_) | :unsatisfied_child(_) | :circular => false
   }
 }
 
+// Whether the requirement has ever passed on this hardware, or on hardware that one of its own
+// statements leads from to this.
+pub spec fn has_ever_passed(dossier: Dossier, target: Target) -> Bool {
+  any run in dossier.runs {
+    run.outcome is :passed
+      and (run.hardware == target.hardware or any statement in dossier.statements {
+        target.takes_credit
+          and run.hardware == statement.from_hardware
+          and statement.to_hardware == target.hardware
+      })
+  }
+}
+
 // Whether every way down from this requirement ends within `depth` steps, at a requirement of the
-// edition that has passed on this hardware. A way that goes round a circle never ends.
-pub spec fn rests_on_tests(dossiers: [Dossier], top: Dossier, hardware: Id, depth: Int) -> Bool {
+// edition that has passed. A way that goes round a circle never ends.
+pub spec fn rests_on_tests(dossiers: [Dossier], top: Dossier, target: Target, depth: Int) -> Bool {
   decreases depth
 
   children = top.requirement.children
-  if children.is_empty() {
-    return any run in top.runs { run.outcome is :passed and run.hardware == hardware }
-  }
+  if children.is_empty() { return has_ever_passed(top, target) }
 
   depth > 0
     and every child in children {
       any below in dossiers { below.requirement.id == child }
     }
     and every below in dossiers {
-      if children.has(below.requirement.id) { rests_on_tests(dossiers, below, hardware, depth - 1) }
+      if children.has(below.requirement.id) { rests_on_tests(dossiers, below, target, depth - 1) }
     }
 }

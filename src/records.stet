@@ -15,7 +15,8 @@ pub type Id = Text
 
 fn is_separator(c: Char) -> Bool { c is ' ' | '_' | '-' | '\u{2010}'..='\u{2015}' | '\u{2212}' }
 
-fn bare_spelling(name: Id) -> List<Char> {
+// Names that look alike have the same bare spelling, and no others do.
+pub fn bare_spelling(name: Id) -> List<Char> {
   name.lower_ascii().chars.filter(c => not is_separator(c))
 }
 

@@ -1,7 +1,7 @@
 // Words the report's three tables, whatever format they're saved in.
 import time
 import ./coverage { Objection }
-import ./evidence { Evidence, Gap }
+import ./evidence { Evidence, Gap, Retest }
 import ./matrix { Row }
 import ./records { Procedure, Run, Statement }
 
@@ -67,11 +67,12 @@ table explain(objection: Objection) -> (Str, Str) {
   :other_hardware      => ("wrong hardware", "that isn't the hardware being certified")
 }
 
-fn failure_detail(run: Run, statement: Statement?, older_pass: Run?) -> Text {
+fn failure_detail(run: Run, statement: Statement?, retest: Retest?) -> Text {
   cause = if statement is some(applied) { ", which applies under {applied.id}" } else { "" }
-  sequel = match older_pass {
+  sequel = match retest {
     none => "no later pass of {run.procedure} counts"
-    some(pass) => "{citation(pass)}, but that's older wording"
+    some(:on_other_hardware(pass)) => "{citation(pass)}, but that's other hardware"
+    some(:against_older_wording(pass)) => "{citation(pass)}, but that's older wording"
   }
 
   "{citation(run)}{cause}, and {sequel}"
@@ -86,7 +87,7 @@ fn describe(gap: Gap) -> (Text, Text) {
       (kind, reason) = explain(objection)
       (kind, "{citation(pass)}, but {reason}")
     }
-    :failure(run, statement, older_pass) => ("failed", failure_detail(run, statement, older_pass))
+    :failure(run, statement, retest) => ("failed", failure_detail(run, statement, retest))
     :unknown_procedure(procedure) => ("broken link", "{procedure} isn't on the test server")
     :missing_child(child) => ("broken link", "its child {child} isn't in this edition")
     :circular => ("broken link", "its breakdown leads back to itself")

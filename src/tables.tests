@@ -25,7 +25,7 @@ test "each gap has a line of its own" {
     :rejected_pass(run(:passed, 1, revision: none), :unrecorded_wording),
     :rejected_pass(run(:passed, 101), :future_date),
     :failure(run(:failed, 1, revision: none, hardware: none), none, none),
-    :failure(run(:failed, 1), none, run(:passed, 2, revision: 2)),
+    :failure(run(:failed, 1), none, :against_older_wording(run(:passed, 2, revision: 2))),
     :unknown_procedure("P9"),
     :missing_child("R9"),
     :circular,
