@@ -3,8 +3,9 @@ import ./coverage { Objection }
 import ./promises
 import ./records { Approval, Dossier, Id, Revision, Run, Statement, Target, bare_spelling }
 
-// A pass that stands, with the approval that it needs if it was against older wording.
-pub data Evidence { pass: Run, approval: Approval? }
+// A pass that stands, with the approval that it needs if it was against older wording, and the
+// statement that it needs if it was on other hardware.
+pub data Evidence { pass: Run, approval: Approval?, statement: Statement? = none }
 
 // A later pass that counts, and why it doesn't clear a failure.
 pub type Retest = on_other_hardware(Run) | against_older_wording(Run)
@@ -97,6 +98,14 @@ fn last_open_failure(runs: [Run], current: Revision, chosen: Id) -> Run? {
   none
 }
 
+// Returns the latest pass on the chosen hardware, if it's later than every failure in `runs`.
+fn pass_without_credit(runs: [Run], chosen: Id) -> Run? {
+  own = runs.filter(run => run.outcome is :passed and run.hardware == chosen)
+  pass = try own.max_by(run => run.finished_at)
+  is_overridden = runs.any(run => run.outcome is :failed and run.finished_at >= pass.finished_at)
+  if is_overridden { none } else { pass }
+}
+
 fn standing(dossier: Dossier, procedure: Id, target: Target) -> Standing {
   claim (result is :failed(_, _)) == promises.has_open_failure(dossier, procedure, target)
   claim if result is :failed(failure, retest) {
@@ -109,6 +118,7 @@ fn standing(dossier: Dossier, procedure: Id, target: Target) -> Standing {
       and pass.procedure == procedure
       and promises.is_valid_pass(dossier, pass, target)
       and not promises.is_overridden(dossier, pass, target)
+      and promises.is_best_pass(dossier, pass, target)
   }
 
   runs = dossier.runs.filter(run => {
@@ -122,7 +132,7 @@ fn standing(dossier: Dossier, procedure: Id, target: Target) -> Standing {
   match (last_pass, last_open_failure(runs, dossier.requirement.revision, target.hardware)) {
     (some(pass), some(failure)) if pass.finished_at > failure.finished_at => :failed(failure, pass)
     (_, some(failure)) => :failed(failure, none)
-    (some(pass), none) => :passed(pass)
+    (some(pass), none) => :passed(pass_without_credit(runs, target.hardware) else pass)
     (none, none) => :unproven
   }
 }
@@ -139,9 +149,13 @@ fn nearest_miss(dossier: Dossier, procedure: Id, target: Target) -> Gap {
   :rejected_pass(pass, objection)
 }
 
-fn evidence_from(dossier: Dossier, pass: Run) -> Evidence {
+fn evidence_from(dossier: Dossier, pass: Run, target: Target) -> Evidence {
   tested = pass.revision else panic("a valid pass records its wording")
-  Evidence { pass, approval: coverage.approval_for(dossier, tested) }
+  Evidence {
+    pass,
+    approval: coverage.approval_for(dossier, tested),
+    statement: coverage.statement_for_pass(dossier, pass, target),
+  }
 }
 
 fn gap_from(dossier: Dossier, failure: Run, later_pass: Run?, target: Target) -> Gap {
@@ -178,6 +192,7 @@ fn assess_linked(dossier: Dossier, catalog: Set<Id>, target: Target) -> Assessme
     invariant every shown in evidence {
       promises.is_evidence(dossier, shown.pass, target)
         and promises.is_right_approval(dossier, shown.pass, shown.approval)
+        and promises.is_statement_for_pass(dossier, shown.pass, shown.statement, target)
     }
 
     invariant every gap in gaps { promises.is_true_gap(dossier, gap, catalog, target) }
@@ -188,7 +203,7 @@ fn assess_linked(dossier: Dossier, catalog: Set<Id>, target: Target) -> Assessme
     }
 
     match standing(dossier, procedure, target) {
-      :passed(pass) => evidence.push(evidence_from(dossier, pass))
+      :passed(pass) => evidence.push(evidence_from(dossier, pass, target))
       :failed(failure, retest) => gaps.push(gap_from(dossier, failure, retest, target))
       :unproven => gaps.push(nearest_miss(dossier, procedure, target))
     }

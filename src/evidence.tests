@@ -176,3 +176,17 @@ test "one pass's wording and another's hardware don't add up to a retest" {
   expect with_credit(each(runs, runs.reversed()), [approval(2, 3)]).gaps
     == [:failure(failure, none, :on_other_hardware(latest))]
 }
+
+test "a credited pass cites the first statement from its exact name" {
+  (hardware, id) = each(("CFG-A", "S1"), ("cfg_a", "S2"))
+  expect with_credit([run(:passed, 1, hardware: hardware)]).evidence[0].statement?.id == id
+}
+
+test "a pass on the chosen hardware is cited unless a failure is at least as late" {
+  own = run(:passed, 3)
+  credited = run(:passed, 6, hardware: "CFG-A")
+  failure = run(:failed, each(2, 3, 4), hardware: "CFG-A")
+  runs: List<Run> = [run(:passed, 1), own, failure, run(:passed, 5, hardware: "CFG-A"), credited]
+  expect with_credit(each(runs, runs.reversed())).evidence.map(shown => shown.pass)
+    == [if failure.finished_at < own.finished_at { own } else { credited }]
+}

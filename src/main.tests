@@ -593,3 +593,63 @@ test "a pass on one credited build doesn't clear a failure on another" {
       + " and {told(2, :passed, "CFG-A")}, but that's other hardware",
   )
 }
+
+fn expect_only_evidence(citation: Str) {
+  with_servers(() => {
+    stdout = "Edition ED-7 on CFG-B: 1 of 1 satisfied, 0 gaps, 0 unlinked tests.\n"
+    expect run_command(with_credit) == CommandResult { stdout }
+    expect saved_rows("evidence")[0][5] == citation
+  })
+}
+
+// Expects R to rest on a pass in this month, on CFG-A under S1.
+fn expect_credit(month: Int, approval_note: Str = "") {
+  expect_only_evidence(
+    "{told(month, :passed, "CFG-A")}{approval_note}, credited by Engineering in S1"
+  )
+}
+
+fn expect_no_credit(month: Int) { expect_only_evidence(told(month, :passed, "CFG-B")) }
+
+test "a pass on credited hardware is cited with the first statement that credits it" {
+  serve_one(1, [run_in(1, :passed, hardware: "CFG-A")])
+  Peers.similarities = [statement()]
+  if each(false, true) { Peers.similarities.push(statement("S0")) }
+  expect_credit(1)
+}
+
+test "without the option, a statement credits nothing" {
+  serve_one(1, [run_in(1, :passed, hardware: "CFG-A")])
+  Peers.similarities = [statement()]
+  with_servers(() => {
+    stdout = "Edition ED-7 on CFG-B: 0 of 1 satisfied, 1 gap, 0 unlinked tests.\n"
+    expect run_command(command) == CommandResult { exit_code: 1, stdout }
+    expect saved("gaps") == ["R: wrong hardware"]
+  })
+}
+
+test "a credited pass against older wording is cited with both its approval and its statement" {
+  serve_one(2, [run_in(1, :passed, hardware: "CFG-A")])
+  Peers.similarities = [statement()]
+  expect_credit(1, ", approved by Ines Roy in A1")
+}
+
+test "a credited pass clears its own build's failure, and another build's needs a statement to apply" {
+  failure = run_in(1, :failed, hardware: each("CFG-A", "cfg a", "CFG-X"))
+  serve_one(1, [failure, run_in(2, :passed, hardware: "CFG-A")])
+  Peers.similarities = [statement()]
+  expect_credit(2)
+}
+
+test "a later credited pass doesn't displace one on the chosen hardware" {
+  serve_one(1, [run_in(1, :passed), run_in(2, :passed, hardware: "CFG-A")])
+  Peers.similarities = [statement()]
+  expect_no_credit(1)
+}
+
+test "after a failure on credited hardware, the retest is cited" {
+  retest = run_in(3, :passed, hardware: each("CFG-A", "CFG-B"))
+  serve_one(1, [run_in(1, :passed), run_in(2, :failed, hardware: "CFG-A"), retest])
+  Peers.similarities = [statement()]
+  if retest.hardware == "CFG-A" { expect_credit(3) } else { expect_no_credit(3) }
+}

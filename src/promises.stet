@@ -144,14 +144,30 @@ pub spec fn is_passing(dossier: Dossier, procedure: Id, catalog: Set<Id>, target
     and not has_open_failure(dossier, procedure, target)
 }
 
+// A pass on the chosen hardware is the latest there. One on credited hardware is the latest of all,
+// and is only used if each on the chosen hardware has been overridden.
+pub spec fn is_best_pass(dossier: Dossier, pass: Run, target: Target) -> Bool {
+  every other in dossier.runs {
+    if other.procedure == pass.procedure and is_valid_pass(dossier, other, target) {
+      if pass.hardware == target.hardware {
+        other.hardware != target.hardware or other.finished_at <= pass.finished_at
+      } else {
+        other.finished_at <= pass.finished_at
+          and (other.hardware != target.hardware or is_overridden(dossier, other, target))
+      }
+    }
+  }
+}
+
 // Whether this run may be cited for the requirement: it's on record, it's linked, it counts, no
-// failure has overridden it, and no earlier one is still open.
+// failure has overridden it, no earlier one is still open, and no other pass is better.
 pub spec fn is_evidence(dossier: Dossier, pass: Run, target: Target) -> Bool {
   dossier.runs.has(pass)
     and dossier.requirement.procedures.has(pass.procedure)
     and is_valid_pass(dossier, pass, target)
     and not is_overridden(dossier, pass, target)
     and not has_open_failure(dossier, pass.procedure, target)
+    and is_best_pass(dossier, pass, target)
 }
 
 // Whether this is what to cite beside the pass: nothing if it was against the edition's wording,
@@ -176,6 +192,7 @@ pub spec fn is_all_the_evidence(
   every shown in evidence {
     is_evidence(dossier, shown.pass, target)
       and is_right_approval(dossier, shown.pass, shown.approval)
+      and is_statement_for_pass(dossier, shown.pass, shown.statement, target)
   }
     and every procedure in dossier.requirement.procedures {
       if is_passing(dossier, procedure, catalog, target) {

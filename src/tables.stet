@@ -24,8 +24,16 @@ fn citation(run: Run) -> Text {
 }
 
 fn evidence_line(shown: Evidence) -> Text {
-  approval = shown.approval else return citation(shown.pass)
-  "{citation(shown.pass)}, approved by {approval.approved_by} in {approval.id}"
+  var line = citation(shown.pass)
+  if shown.approval is some(approval) {
+    line += ", approved by {approval.approved_by} in {approval.id}"
+  }
+
+  if shown.statement is some(statement) {
+    line += ", credited by {statement.approved_by} in {statement.id}"
+  }
+
+  line
 }
 
 pub fn evidence_table(rows: [Row]) -> Table {
