@@ -529,7 +529,7 @@ fn told(month: Int, outcome: Outcome, hardware: Str) -> Text {
 
 fn expect_only_gap(kind: Str, detail: Str) {
   with_servers(() => {
-    stdout = "Edition ED-7 on CFG-B: 0 of 1 satisfied, 1 gap, 0 unlinked tests.\n"
+    stdout = "Edition ED-7 on CFG-B: 0 of 1 satisfied (0 by similarity), 1 gap, 0 unlinked tests.\n"
     expect run_command(with_credit) == CommandResult { exit_code: 1, stdout }
     expect saved_rows("evidence")[0][5].is_empty()
     expect saved_rows("gaps") == [["R", kind, detail, "ED-7", "CFG-B"]]
@@ -594,10 +594,12 @@ test "a pass on one credited build doesn't clear a failure on another" {
   )
 }
 
-fn expect_only_evidence(citation: Str) {
+fn expect_only_evidence(status: Str, by_similarity: Int, citation: Str) {
   with_servers(() => {
-    stdout = "Edition ED-7 on CFG-B: 1 of 1 satisfied, 0 gaps, 0 unlinked tests.\n"
+    stdout = "Edition ED-7 on CFG-B: 1 of 1 satisfied ({by_similarity} by similarity),"
+      + " 0 gaps, 0 unlinked tests.\n"
     expect run_command(with_credit) == CommandResult { stdout }
+    expect saved("evidence") == ["R: {status}"]
     expect saved_rows("evidence")[0][5] == citation
   })
 }
@@ -605,11 +607,15 @@ fn expect_only_evidence(citation: Str) {
 // Expects R to rest on a pass in this month, on CFG-A under S1.
 fn expect_credit(month: Int, approval_note: Str = "") {
   expect_only_evidence(
-    "{told(month, :passed, "CFG-A")}{approval_note}, credited by Engineering in S1"
+    "satisfied by similarity",
+    1,
+    "{told(month, :passed, "CFG-A")}{approval_note}, credited by Engineering in S1",
   )
 }
 
-fn expect_no_credit(month: Int) { expect_only_evidence(told(month, :passed, "CFG-B")) }
+fn expect_no_credit(month: Int) {
+  expect_only_evidence("satisfied", 0, told(month, :passed, "CFG-B"))
+}
 
 test "a pass on credited hardware is cited with the first statement that credits it" {
   serve_one(1, [run_in(1, :passed, hardware: "CFG-A")])
@@ -652,4 +658,25 @@ test "after a failure on credited hardware, the retest is cited" {
   serve_one(1, [run_in(1, :passed), run_in(2, :failed, hardware: "CFG-A"), retest])
   Peers.similarities = [statement()]
   if retest.hardware == "CFG-A" { expect_credit(3) } else { expect_no_credit(3) }
+}
+
+test "the status of similarity reaches every ancestor, but a statement doesn't reach children" {
+  serve_one(1, [run_in(1, :passed, hardware: "CFG-A")])
+  Peers.requirements += [requirement("TOP", ["MID"]), requirement("MID", ["R"])]
+  is_listed = each(true, false)
+  Peers.similarities = [
+    if is_listed { statement() } else { samples.similarity(listing: ["TOP", "MID"]) },
+  ]
+  (count, status, exit_code) = if is_listed {
+    (3, "satisfied by similarity", 0)
+  } else {
+    (0, "not satisfied", 1)
+  }
+
+  with_servers(() => {
+    ended = run_command(with_credit)
+    expect ended.stdout.contains("{count} of 3 satisfied ({count} by similarity)")
+    expect ended.exit_code == exit_code
+    expect saved("evidence") == ["R: {status}", "TOP: {status}", "MID: {status}"]
+  })
 }

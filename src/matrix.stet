@@ -4,10 +4,21 @@ import ./evidence { Evidence, Gap }
 import ./promises
 import ./records { Dossier, Id, Procedure, Requirement, Target, looks_alike }
 
-pub data Row { requirement: Requirement, evidence: List<Evidence>, gaps: List<Gap> }
+pub data Row {
+  requirement: Requirement,
+  evidence: List<Evidence>,
+  gaps: List<Gap>,
+  has_credit_below: Bool = false,  // whether a descendant cites a pass on credited hardware
+}
 
 // There's no separate status, so an unsatisfied requirement always has a gap that says why.
 pub fn Row.is_satisfied(self) -> Bool { @gaps.is_empty() }
+
+fn Row.cites_credit(self) -> Bool { @evidence.any(shown => shown.statement is not none) }
+
+pub fn Row.is_by_similarity(self) -> Bool {
+  @is_satisfied() and (@cites_credit() or @has_credit_below)
+}
 
 spec fn are_children_listed(dossiers: [Dossier], parent: Requirement) -> Bool {
   every child in parent.children {
@@ -18,6 +29,12 @@ spec fn are_children_listed(dossiers: [Dossier], parent: Requirement) -> Bool {
 spec fn are_children_satisfied(rows: [Row], parent: Requirement) -> Bool {
   every row in rows {
     if parent.children.has(row.requirement.id) { row.gaps.is_empty() }
+  }
+}
+
+spec fn has_child_by_similarity(rows: [Row], parent: Requirement) -> Bool {
+  any row in rows {
+    parent.children.has(row.requirement.id) and row.is_by_similarity()
   }
 }
 
@@ -42,7 +59,8 @@ fn child_gaps(parent: Requirement, gap_of: fn(Id) -> Gap?) -> List<Gap> {
   Set.of(parent.children).keys().filter_map(gap_of)
 }
 
-// Gives each parent a gap for each of its children that isn't satisfied.
+// Gives each parent a gap for each of its children that isn't satisfied, and tells it of any credit
+// that's taken below it.
 fn rolled_up(rows: [Row]) -> List<Row> {
   claim result.size == rows.size
   claim every i, row in result {
@@ -60,9 +78,21 @@ fn rolled_up(rows: [Row]) -> List<Row> {
     }
   }
 
+  claim every row in result {
+    if row.is_satisfied() {
+      row.has_credit_below == has_child_by_similarity(result, row.requirement)
+    }
+  }
+
+  requirements = rows.map(row => row.requirement)
   unsatisfied = breakdown.with_ancestors(
-    rows.map(row => row.requirement),
+    requirements,
     rows.filter(row => not row.is_satisfied()).map(row => row.requirement.id),
+  )
+
+  credited = breakdown.with_ancestors(
+    requirements,
+    rows.filter(row => row.cites_credit()).map(row => row.requirement.id),
   )
 
   rolled = rows.map(row => {
@@ -70,7 +100,8 @@ fn rolled_up(rows: [Row]) -> List<Row> {
       if unsatisfied.has(child) { :unsatisfied_child(child) } else { none }
     })
 
-    Row { ..row, gaps: row.gaps + inherited }
+    has_credit_below = row.requirement.children.any(child => credited.has(child))
+    Row { ..row, gaps: row.gaps + inherited, has_credit_below }
   })
 
   // The set has exactly the ids of the rows that end up with a gap.
@@ -183,6 +214,14 @@ pub fn rows(dossiers: [Dossier], catalog: Set<Id>, target: Target) -> List<Row> 
         and are_children_listed(dossiers, row.requirement)
         and are_children_satisfied(result, row.requirement)
         and not breakdown.circular(dossiers.map(each => each.requirement)).has(row.requirement.id))
+  }
+
+  // It's satisfied by similarity exactly when it cites a pass on other hardware, or a child is.
+  claim every row in result {
+    row.is_by_similarity()
+      == (row.is_satisfied()
+        and (row.evidence.any(shown => shown.pass.hardware != target.hardware)
+          or has_child_by_similarity(result, row.requirement)))
   }
 
   // Each gap says something true, though this takes `circular` at its word.

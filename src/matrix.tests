@@ -1,5 +1,5 @@
 import ./records { Run }
-import ./samples { requirement, run, target }
+import ./samples { crediting, requirement, run, similarity, target }
 
 fn parent(id: Id, children: List<Id>) -> Dossier {
   Dossier { requirement: requirement(id, children), approvals: [], runs: [] }
@@ -56,4 +56,23 @@ test "a procedure is unlinked unless a requirement links it, whatever its runs c
   spare = Procedure { id: "P2", title: "Salt fog" }
   procedures = [Procedure { id: "P1", title: "Bench test" }, spare]
   expect unlinked([parent("top", ["a"]), tested("a", :voided)], procedures) == [spare]
+}
+
+test "credit marks only the satisfied rows that are above it" {
+  credited = Dossier {
+    ..tested("credited", :passed, ["below"]),
+    statements: [Frozen.of(similarity(listing: ["credited"]))],
+    runs: [run(:passed, 1, hardware: "CFG-A", of: "credited")],
+  }
+
+  dossiers: List<Dossier> = [
+    tested("top", :passed, ["credited", "sibling"]),
+    tested("unsatisfied", :voided, ["credited"]),
+    credited,
+    tested("sibling", :passed),
+    tested("below", :passed),
+  ]
+  catalog: List<Id> = ["P1"]
+  expect rows(dossiers, Set.of(catalog), crediting()).map(row => row.is_by_similarity())
+    == [true, false, true, false, false]
 }

@@ -33,9 +33,12 @@ pub fn Report.has_gaps(self) -> Bool {
 pub fn Report.summary(self) -> Text {
   satisfied = @rows.count(row => row.is_satisfied()).with_commas()
   total = @rows.size.with_commas()
+  by_similarity = @rows.count(row => row.is_by_similarity()).with_commas()
+  credit = if @target.takes_credit { " ({by_similarity} by similarity)" } else { "" }
   gaps = @rows.sum(row => row.gaps.size).with_noun("gap", "gaps")
   unlinked = @unlinked.size.with_noun("unlinked test", "unlinked tests")
-  "Edition {@edition} on {@target.hardware}: {satisfied} of {total} satisfied, {gaps}, {unlinked}."
+  "Edition {@edition} on {@target.hardware}:"
+    + " {satisfied} of {total} satisfied{credit}, {gaps}, {unlinked}."
 }
 
 // A spreadsheet would turn the id 3.10 into 3.1, which :words prevents, and DEC-1 into a date,

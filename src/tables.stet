@@ -36,10 +36,17 @@ fn evidence_line(shown: Evidence) -> Text {
   line
 }
 
+fn status(row: Row) -> Text {
+  if row.is_by_similarity() { return "satisfied by similarity" }
+  if row.is_satisfied() { "satisfied" } else { "not satisfied" }
+}
+
 pub fn evidence_table(rows: [Row]) -> Table {
   claim result.rows.size == rows.size
   claim every i, cells in result.rows {
-    cells[0] == rows[i].requirement.id and (cells[1] == "satisfied") == rows[i].is_satisfied()
+    cells[0] == rows[i].requirement.id
+      and (cells[1] == "satisfied") == (rows[i].is_satisfied() and not rows[i].is_by_similarity())
+      and (cells[1] == "satisfied by similarity") == rows[i].is_by_similarity()
   }
 
   claim every i, row in rows { result.flagged.has(i) == not row.is_satisfied() }
@@ -55,7 +62,7 @@ pub fn evidence_table(rows: [Row]) -> Table {
     columns: ["Requirement", "Status", "Revision", "Wording", "Children", "Evidence"],
     rows: rows.map(row => [
       row.requirement.id,
-      if row.is_satisfied() { "satisfied" } else { "not satisfied" },
+      status(row),
       "{row.requirement.revision}",
       row.requirement.text,
       Set.of(row.requirement.children).keys().join("\n"),
