@@ -527,12 +527,16 @@ fn told(month: Int, outcome: Outcome, hardware: Str) -> Text {
   "run T{month} of P {outcome.name} at 2026-0{month}-01T00:00:00Z against revision 1 on {hardware}"
 }
 
+const credit_heading =
+  "\u{feff}Requirement,Procedure,Run,Tested on,Statement,Approved by,Edition,Hardware\r\n"
+
 fn expect_only_gap(kind: Str, detail: Str) {
   with_servers(() => {
     stdout = "Edition ED-7 on CFG-B: 0 of 1 satisfied (0 by similarity), 1 gap, 0 unlinked tests.\n"
     expect run_command(with_credit) == CommandResult { exit_code: 1, stdout }
     expect saved_rows("evidence")[0][5].is_empty()
     expect saved_rows("gaps") == [["R", kind, detail, "ED-7", "CFG-B"]]
+    expect read_file("report/similarities.csv") == credit_heading
   })
 }
 
@@ -594,13 +598,14 @@ test "a pass on one credited build doesn't clear a failure on another" {
   )
 }
 
-fn expect_only_evidence(status: Str, by_similarity: Int, citation: Str) {
+fn expect_only_evidence(status: Str, citation: Str, credit_lines: List<Text>) {
   with_servers(() => {
-    stdout = "Edition ED-7 on CFG-B: 1 of 1 satisfied ({by_similarity} by similarity),"
+    stdout = "Edition ED-7 on CFG-B: 1 of 1 satisfied ({credit_lines.size} by similarity),"
       + " 0 gaps, 0 unlinked tests.\n"
     expect run_command(with_credit) == CommandResult { stdout }
     expect saved("evidence") == ["R: {status}"]
     expect saved_rows("evidence")[0][5] == citation
+    expect read_file("report/similarities.csv") == credit_heading + credit_lines.join("")
   })
 }
 
@@ -608,13 +613,13 @@ fn expect_only_evidence(status: Str, by_similarity: Int, citation: Str) {
 fn expect_credit(month: Int, approval_note: Str = "") {
   expect_only_evidence(
     "satisfied by similarity",
-    1,
     "{told(month, :passed, "CFG-A")}{approval_note}, credited by Engineering in S1",
+    ["R,P,T{month},CFG-A,S1,Engineering,ED-7,CFG-B\r\n"],
   )
 }
 
 fn expect_no_credit(month: Int) {
-  expect_only_evidence("satisfied", 0, told(month, :passed, "CFG-B"))
+  expect_only_evidence("satisfied", told(month, :passed, "CFG-B"), [])
 }
 
 test "a pass on credited hardware is cited with the first statement that credits it" {
@@ -631,6 +636,11 @@ test "without the option, a statement credits nothing" {
     stdout = "Edition ED-7 on CFG-B: 0 of 1 satisfied, 1 gap, 0 unlinked tests.\n"
     expect run_command(command) == CommandResult { exit_code: 1, stdout }
     expect saved("gaps") == ["R: wrong hardware"]
+    expect main_host().edit_disk(disk => disk.files.count((name, _) => name.contains("report/")))
+      == 4
+    expect not (read_file("report/report.html") else panic("the page wasn't saved")).contains(
+      "Credit"
+    )
   })
 }
 
@@ -678,5 +688,6 @@ test "the status of similarity reaches every ancestor, but a statement doesn't r
     expect ended.stdout.contains("{count} of 3 satisfied ({count} by similarity)")
     expect ended.exit_code == exit_code
     expect saved("evidence") == ["R: {status}", "TOP: {status}", "MID: {status}"]
+    expect saved("similarities") == if is_listed { ["R: P"] } else { [] }
   })
 }

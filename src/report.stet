@@ -65,11 +65,13 @@ fn Report.csv_of(self, table: Table) -> Text {
 
 // Returns the name and the contents of each file.
 pub fn Report.files(self) -> List<(Text, Text)> {
-  contents = [
+  var contents: List<Table> = [
     tables.evidence_table(@rows),
     tables.gaps_table(@rows),
     tables.unlinked_table(@unlinked),
   ]
+  if @target.takes_credit { contents.push(tables.similarities_table(@rows)) }
+
   title = "Requirement evidence matrix: {@edition} on {@target.hardware}"
   document = page.document(title, @summary(), @target.now, contents)
 

@@ -1,11 +1,11 @@
 import time
 import ./model { History, World }
-import ./records { Requirement }
-import ./samples { dossier, run, target }
+import ./records { Requirement, Run, Similarity }
+import ./samples { crediting, dossier, run, similarity, target }
 
-fn report_on(dossiers: [Dossier]) -> Report {
+fn report_on(dossiers: [Dossier], aim: Target = target()) -> Report {
   procedures = [Procedure { id: "P1", title: "Bench" }, Procedure { id: "P2", title: "Fog, salt" }]
-  Report("ED-7", target(), dossiers, procedures)
+  Report("ED-7", aim, dossiers, procedures)
 }
 
 fn Report.file(self, name: Str) -> Text {
@@ -94,7 +94,9 @@ fn elements(html: Str, tag: Str) -> List<Text> {
 }
 
 fn Report.expect_page_and_summary_match_tables(self) {
-  saved = ["evidence", "gaps", "unlinked-tests"].map(name => csv.rows(@file("{name}.csv"), ','))
+  var names: List<Text> = ["evidence", "gaps", "unlinked-tests"]
+  if @target.takes_credit { names.push("similarities") }
+  saved = names.map(name => csv.rows(@file("{name}.csv"), ','))
   html =
     @file("report.html").replace("&#39;", "'").replace("<th>", "<td>").replace("</th>", "</td>")
   shown =
@@ -103,10 +105,47 @@ fn Report.expect_page_and_summary_match_tables(self) {
     table.map(cells => copy cells[..cells.size - 2])  // The page's title has the last two columns.
   })
 
-  satisfied = saved[0].count(cells => cells[1] == "satisfied")
+  by_similarity = saved[0].count(cells => cells[1] == "satisfied by similarity")
+  satisfied = saved[0].count(cells => cells[1] == "satisfied") + by_similarity
+  credit = if @target.takes_credit { " ({by_similarity} by similarity)" } else { "" }
   expect @summary()
-    .contains(": {satisfied} of {saved[0].size - 1} satisfied, {saved[1].size - 1} gap")
+    .contains(": {satisfied} of {saved[0].size - 1} satisfied{credit}, {saved[1].size - 1} gap")
   expect @summary().contains(", {saved[2].size - 1} unlinked test") and html.contains(@summary())
+}
+
+// R1 has passed P1 and P2 on CFG-A, and links P9, which isn't on the test server.
+fn credited_twice() -> Report {
+  runs: List<Run> = [run(:passed, 1, hardware: "CFG-A"), run(:passed, 2, "P2", hardware: "CFG-A")]
+  report_on(
+    [dossier(runs, procedures: ["P2", "P9", "P1"], similarities: [similarity()])],
+    crediting(),
+  )
+}
+
+test "each credited pass has a line in the evidence's order, even if its row isn't satisfied" {
+  report = credited_twice()
+  expect report.summary().contains("0 of 1 satisfied (0 by similarity)")
+  expect csv.rows(report.file("similarities.csv"), ',')[1..].map(cells => cells.join(",")) == [
+    "R1,P2,passed-2,CFG-A,S1,Engineering,ED-7,CFG-B",
+    "R1,P1,passed-1,CFG-A,S1,Engineering,ED-7,CFG-B",
+  ]
+  expect elements(report.file("report.html"), "h2").last() == "Credit for other hardware (2)"
+  report.expect_page_and_summary_match_tables()
+}
+
+test "with the option, the page ends with the table of credit even if it's empty" {
+  expect report_on([dossier()], crediting())
+    .file("report.html")
+    .ends_with("<h2>Credit for other hardware (0)</h2>\n<p>None.</p>\n</html>\n")
+}
+
+test "a statement can't put a formula, a date or a number in a spreadsheet, or a tag on the page" {
+  signed = Similarity { ..similarity("DEC-1", from: "3.10"), approved_by: "=1+1<b>" }
+  subject = dossier([run(:passed, 1, hardware: "3.10")], similarities: [signed])
+  report = report_on([subject], crediting())
+  expect csv.rows(report.file("similarities.csv"), ',')[1..]
+    == [["R1", "P1", "passed-1", "'3.10", "'DEC-1", "'=1+1<b>", "ED-7", "CFG-B"]]
+  expect not report.file("report.html").contains("<b>")
 }
 
 fn expect_agreement(world: World) {
@@ -179,4 +218,11 @@ test "a row's id, status and kind of gap stay on one line, and every other colum
   is_label = heading is "Requirement" | "Procedure" | "Status" | "Gap"
   expected: Text = if is_label { "nowrap" } else { "pre-line" }
   expect Set.of(white_space_under(html, heading)).keys() == [expected]
+}
+
+test "in the table of credit, only the requirement stays on one line" {
+  html = credited_twice().file("report.html")
+  heading = each("Requirement", "Procedure", "Run", "Tested on", "Statement", "Approved by")
+  expected: Text = if heading == "Requirement" { "nowrap" } else { "pre-line" }
+  expect white_space_under(html, heading).last() == expected
 }

@@ -1,4 +1,4 @@
-// Words the report's three tables, whatever format they're saved in.
+// Words the report's tables, whatever format they're saved in.
 import time
 import ./coverage { Objection }
 import ./evidence { Evidence, Gap, Retest }
@@ -138,5 +138,56 @@ pub fn unlinked_table(procedures: [Procedure]) -> Table {
     title: "Tests that support no requirement",
     columns: ["Procedure", "Title"],
     rows: procedures.map(procedure => [procedure.id, procedure.title]),
+  }
+}
+
+spec fn is_credit_line(cells: [Text], row: Row, pass: Run, statement: Statement) -> Bool {
+  cells.size == 6
+    and cells[0] == row.requirement.id
+    and cells[1] == pass.procedure
+    and cells[2] == pass.id
+    and cells[3] == statement.from_hardware
+    and cells[4] == statement.id
+    and cells[5] == statement.approved_by
+}
+
+pub fn similarities_table(rows: [Row]) -> Table {
+  // The authority sees each statement that a row relies on, and no other.
+  claim every row in rows {
+    every shown in row.evidence {
+      if shown.statement is some(statement) {
+        any cells in result.rows { is_credit_line(cells, row, shown.pass, statement) }
+      }
+    }
+  }
+
+  claim every cells in result.rows {
+    any row in rows {
+      any shown in row.evidence {
+        shown.statement is some(statement) and is_credit_line(cells, row, shown.pass, statement)
+      }
+    }
+  }
+
+  var lines = List<List<Text>>()
+  for row in rows {
+    for shown in row.evidence {
+      statement = shown.statement else continue
+      lines.push([
+        row.requirement.id,
+        shown.pass.procedure,
+        shown.pass.id,
+        statement.from_hardware,
+        statement.id,
+        statement.approved_by,
+      ])
+    }
+  }
+
+  Table {
+    name: "similarities",
+    title: "Credit for other hardware",
+    columns: ["Requirement", "Procedure", "Run", "Tested on", "Statement", "Approved by"],
+    rows: lines,
   }
 }
