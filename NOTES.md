@@ -24,7 +24,7 @@ None.
 - Each linked procedure needs a pass, and that goes for a parent's own procedures too.
 - The tests that "support no requirement" are the procedures on the test server that no requirement of this edition links. A linked procedure that has no usable pass is a gap instead.
 - A failure is cleared only by a strictly later pass of the same procedure that counts, and whose revision is at least the failure's. The pass has to be on the chosen hardware, or on credited hardware that looks like the failure's. A failure with no recorded revision is taken to be against the edition's, and one with no recorded hardware to be on the chosen one. This goes for procedures that aren't linked too. The requirement's other procedures don't have to be run again.
-- A pass and a failure that finished at the same instant count as a failure.
+- A pass and a failure that finished at the same instant count as a failure. Where several runs tie for the latest, the first in the server's order is named.
 - A procedure with open failures gets one gap and no evidence. The gap cites the latest of them, and the statement that made it apply, if one did. If any later pass counts, it also names the latest of those. The reason is `other hardware` if that pass's hardware can't clear the failure, and otherwise `older wording`. It names no pass that doesn't count.
 - A procedure that's passing is cited by its latest counting pass on the chosen hardware, if that's later than all of its applicable failures, and otherwise by its latest pass that counts. That needn't be the one that cleared a failure.
 - A pass on credited hardware is cited with its statement's id and approver, beside any approval of wording. Wherever several statements would do, the first in the server's order is named.

@@ -7,7 +7,7 @@ import server/scenarios {
 }
 import time
 import ./fake_servers { FakeServers }
-import ./model { World }
+import ./model { Name, World }
 import ./records { Approval, Outcome, Procedure, Requirement, Revision, Run, Similarity }
 import ./samples { approval, requirement }
 
@@ -129,17 +129,20 @@ test "a pass that finished while the servers were being read counts" {
 test "what's saved from the servers' records agrees with the model" (
   generated: World,
   has_passed: Bool,
+  credited: List<Name>,
 ) {
-  world = if has_passed { generated.with_every_test_passed() } else { generated }
+  world = if has_passed { generated.with_every_test_passed(credited) } else { generated }
   with_servers(() => {
     now = Clock.now()
     Peers.requirements = world.requirements()
     Peers.approvals = world.approvals()
+    Peers.similarities = world.similarities()
     Peers.procedures = model.procedures()
     Peers.runs = world.runs(now)
-    if world.entries.is_empty() { return expect_refusal(command, 2, "has no requirements") }
+    arguments = if world.takes_credit { with_credit } else { command }
+    if world.entries.is_empty() { return expect_refusal(arguments, 2, "has no requirements") }
 
-    expect run_command(command).exit_code == if world.has_gaps() { 1 } else { 0 }
+    expect run_command(arguments).exit_code == if world.has_gaps() { 1 } else { 0 }
     world.expect_tables(now, name => read_file("report/{name}") else panic("{name} wasn't saved"))
   })
 }

@@ -1,5 +1,5 @@
 import time
-import ./model { History, World }
+import ./model { History, Name, Rig, World }
 import ./records { Requirement, Run, Similarity }
 import ./samples { crediting, dossier, run, similarity, target }
 
@@ -153,21 +153,37 @@ fn expect_agreement(world: World) {
   dossiers = world.requirements().map(requirement => Dossier {
     requirement,
     approvals: world.approvals().filter(approval => approval.requirement == requirement.id),
+    statements: world.similarities()
+      .filter(listed => listed.requirements.has(requirement.id))
+      .map(listed => Frozen.of(listed)),
     runs: world.runs(now).filter(each => each.requirement == requirement.id),
   })
 
-  report = Report("ED-7", target(), dossiers, model.procedures())
+  aim = if world.takes_credit { crediting() } else { target() }
+  report = Report("ED-7", aim, dossiers, model.procedures())
   world.expect_tables(now, name => report.file(name))
   report.expect_page_and_summary_match_tables()
   expect report.has_gaps() == world.has_gaps()
 }
 
-test "the saved tables agree with the model" (generated: World, has_passed: Bool) {
-  expect_agreement(if has_passed { generated.with_every_test_passed() } else { generated })
+test "the saved tables agree with the model" (
+  generated: World,
+  has_passed: Bool,
+  credited: List<Name>,
+) {
+  expect_agreement(if has_passed { generated.with_every_test_passed(credited) } else { generated })
 }
 
 test "one procedure's passes and failures come to what the model says" (history: History) {
   expect_agreement(history.world())
+}
+
+test "so do its passes and failures on several builds" (
+  history: History,
+  rigs: [Rig?; 5],
+  credited: [Rig; 3],
+) {
+  expect_agreement(history.world_on(rigs, credited))
 }
 
 // ## Wrapping
