@@ -13,6 +13,10 @@
   "approvals": [
     {"id": "AP-31", "requirement": "BRK-2", "from_revision": 2, "to_revision": 3, "approved_by": "Ines Roy"}
   ],
+  "similarities": [
+    {"id": "SIM-7", "from_hardware": "CFG-A", "to_hardware": "CFG-B", "requirements": ["BRK-1", "ENV-2"], "approved_by": "Tomas Berg"},
+    {"id": "SIM-8", "from_hardware": "CFG-B", "to_hardware": "CFG-C", "requirements": ["BRK-1", "BRK-2", "ENV-3"], "approved_by": "Tomas Berg"}
+  ],
   "procedures": [
     {"id": "TP-10", "title": "Pressure step response"},
     {"id": "TP-11", "title": "Dynamometer stops"},

@@ -21,6 +21,7 @@ def handler_for(records):
     lists = {
         edition + "/requirements": records["requirements"],
         edition + "/approvals": records["approvals"],
+        edition + "/similarities": records.get("similarities", []),
         "/procedures": records["procedures"],
     }
     runs = collections.defaultdict(list)

@@ -23,6 +23,16 @@ END
 grep -q "approved by Ines Roy in AP-31" report/evidence.csv
 grep -q "^TP-30,Salt fog" report/unlinked-tests.csv
 grep -q "from −55 °C" report/report.html
+test ! -e report/similarities.csv
+
+code=0
+python3 "$demo/servers.py" "$demo/brake-unit.json" "$PORT" \
+  "$PROGRAM" BCU-4 --hardware CFG-B --similarity --out credited > summary || code=$?
+test "$code" = 1
+echo "Edition BCU-4 on CFG-B: 4 of 8 satisfied (1 by similarity), 6 gaps, 1 unlinked test." | diff - summary
+grep -q "^ENV-2,satisfied by similarity," credited/evidence.csv
+tail -n +2 credited/similarities.csv | tr -d '\r' > lines
+echo "ENV-2,TP-21,T-104,CFG-A,SIM-7,Tomas Berg,BCU-4,CFG-B" | diff - lines
 
 # The servers have stopped now.
 code=0
