@@ -100,10 +100,66 @@ fn last_open_failure(runs: [Run], current: Revision, chosen: Id) -> Run? {
 
 // Returns the latest pass on the chosen hardware, if it's later than every failure in `runs`.
 fn pass_without_credit(runs: [Run], chosen: Id) -> Run? {
+  claim if result is some(pass) {
+    runs.has(pass) and pass.outcome is :passed and pass.hardware == chosen and every run in runs {
+      (run.outcome is not :failed or run.finished_at < pass.finished_at)
+        and (run.outcome is not :passed
+          or run.hardware != chosen
+          or run.finished_at <= pass.finished_at)
+    }
+  }
+
+  claim every pass in runs {
+    if result is none and pass.outcome is :passed and pass.hardware == chosen {
+      any run in runs {
+        run.outcome is :failed and run.finished_at >= pass.finished_at
+      }
+    }
+  }
+
   own = runs.filter(run => run.outcome is :passed and run.hardware == chosen)
   pass = try own.max_by(run => run.finished_at)
   is_overridden = runs.any(run => run.outcome is :failed and run.finished_at >= pass.finished_at)
   if is_overridden { none } else { pass }
+}
+
+// Returns one procedure's valid passes and applicable failures.
+fn deciding_runs(dossier: Dossier, procedure: Id, target: Target) -> List<Run> {
+  claim every run in result {
+    dossier.runs.has(run)
+      and run.procedure == procedure
+      and (promises.is_valid_pass(dossier, run, target)
+        or promises.is_applicable_failure(dossier, run, target))
+  }
+
+  claim every run in dossier.runs {
+    if run.procedure == procedure
+        and (promises.is_valid_pass(dossier, run, target)
+          or promises.is_applicable_failure(dossier, run, target)) {
+      result.has(run)
+    }
+  }
+
+  claim every run in result {
+    is_left_open(result, run, dossier.requirement.revision, target.hardware)
+      == promises.is_open_failure(dossier, run, target)
+  }
+
+  runs = dossier.runs.filter(run => {
+    run.procedure == procedure
+      and (coverage.is_valid_pass(dossier, run, target)
+        or coverage.is_applicable_failure(dossier, run, target))
+  })
+
+  prove every pass in dossier.runs {
+    every failure in dossier.runs {
+      if promises.is_valid_pass(dossier, pass, target) {
+        can_answer(pass, failure, target.hardware) == promises.can_answer(pass, failure, target)
+      }
+    }
+  }
+
+  runs
 }
 
 fn standing(dossier: Dossier, procedure: Id, target: Target) -> Standing {
@@ -121,12 +177,7 @@ fn standing(dossier: Dossier, procedure: Id, target: Target) -> Standing {
       and promises.is_best_pass(dossier, pass, target)
   }
 
-  runs = dossier.runs.filter(run => {
-    run.procedure == procedure
-      and (coverage.is_valid_pass(dossier, run, target)
-        or coverage.is_applicable_failure(dossier, run, target))
-  })
-
+  runs = deciding_runs(dossier, procedure, target)
   last_pass = runs.filter(run => run.outcome is :passed).max_by(run => run.finished_at)
 
   match (last_pass, last_open_failure(runs, dossier.requirement.revision, target.hardware)) {

@@ -118,6 +118,22 @@ fn rolled_up(rows: [Row]) -> List<Row> {
     }
   }
 
+  // The other has the ids of the rows that cite credit, or have some below them.
+  prove every i, row in rolled {
+    row.cites_credit() == rows[i].cites_credit()
+      and row.has_credit_below == rows[i].requirement.children.any(child => credited.has(child))
+  }
+
+  prove every id in credited {
+    any i in 0..rows.size {
+      rows[i].requirement.id == id and (rolled[i].cites_credit() or rolled[i].has_credit_below)
+    }
+  }
+
+  prove every row in rolled {
+    if row.cites_credit() or row.has_credit_below { credited.has(row.requirement.id) }
+  }
+
   rolled
 }
 

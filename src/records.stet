@@ -91,8 +91,26 @@ fn statements_by_requirement(statements: [Statement]) -> Map<Id, List<Statement>
   }
 
   var listing = Map<Id, List<Statement>>()
-  for statement in statements {
-    for id in Set.of(statement.requirements) { listing.get_or_insert(id, []).push(statement) }
+  for at, statement in statements {
+    invariant every id: Id {
+      (listing.get(id) else []) == statements[..at].filter(seen => seen.requirements.has(id))
+    }
+
+    spec earlier = listing
+    listed = Set.of(statement.requirements)
+    for id in listed {
+      invariant every other: Id {
+        is_done = listed.has(other) and not _rest.has(other)
+        (listing.get(other) else [])
+          == if is_done {
+            (earlier.get(other) else []) + [statement]
+          } else {
+            earlier.get(other) else []
+          }
+      }
+
+      listing.get_or_insert(id, []).push(statement)
+    }
   }
 
   listing
