@@ -354,6 +354,97 @@ pub fn rows(dossiers: [Dossier], catalog: Set<Id>, target: Target) -> List<Row> 
   rolled
 }
 
+// A requirement that cites only the chosen hardware has cleared that hardware's failures there too.
+proof fn verified_without_credit(dossier: Dossier, row: Row, catalog: Set<Id>, target: Target) {
+  require promises.is_verified(dossier, catalog, target)
+  require promises.is_all_the_evidence(dossier, row.evidence, catalog, target)
+  require every shown in row.evidence { shown.pass.hardware == target.hardware }
+  claim promises.is_verified(dossier, catalog, Target { ..target, takes_credit: false })
+
+  spec plain = Target { ..target, takes_credit: false }
+  prove every failure in dossier.runs {
+    if promises.is_applicable_failure(dossier, failure, plain) {
+      promises.is_applicable_failure(dossier, failure, target)
+        and promises.is_cleared(dossier, failure, target)
+        and promises.is_cleared(dossier, failure, plain)
+    }
+  }
+
+  prove every procedure in dossier.requirement.procedures {
+    promises.has_valid_pass(dossier, procedure, plain)
+  }
+}
+
+// If a marked row can only be unsatisfied when a marked one on a lower level is, then none is.
+proof fn holds_on_every_level(marked: [Bool], satisfied: [Bool], levels: [Int], depth: Int) {
+  require marked.size == levels.size, satisfied.size == levels.size
+  require every level in levels { level >= 0 }
+  require every i in 0..levels.size {
+    if marked[i] and not satisfied[i] {
+      any j in 0..levels.size { marked[j] and not satisfied[j] and levels[j] < levels[i] }
+    }
+  }
+
+  decreases depth
+  claim every i in 0..levels.size {
+    if marked[i] and levels[i] < depth { satisfied[i] }
+  }
+
+  if depth > 0 { holds_on_every_level(marked, satisfied, levels, depth - 1) }
+}
+
+// The harm: a row says just "satisfied", so that nobody reviews the statement that it depends on.
+// Nothing calls this. It makes both reports so that its claim can compare them.
+pub fn plain_rows_need_no_credit(dossiers: [Dossier], catalog: Set<Id>, target: Target) -> Bool {
+  claim result
+
+  plain = Target { ..target, takes_credit: false }
+  with_credit = rows(dossiers, catalog, target)
+  without = rows(dossiers, catalog, plain)
+
+  spec requirements = dossiers.map(dossier => dossier.requirement)
+  spec levels = requirements.map(each => breakdown.level_of(requirements, each.id))
+  spec marked = with_credit.map(row => row.is_satisfied() and not row.is_by_similarity())
+  spec satisfied = without.map(row => row.is_satisfied())
+
+  prove every i in 0..dossiers.size {
+    if marked[i] { promises.is_verified(dossiers[i], catalog, plain) }
+  } by {
+    verified_without_credit(dossiers[i], with_credit[i], catalog, target)
+  }
+
+  prove every i in 0..dossiers.size {
+    every j in 0..dossiers.size {
+      if marked[i] and requirements[i].children.has(requirements[j].id) {
+        marked[j] and levels[j] < levels[i]
+      }
+    }
+  }
+
+  prove every i in 0..dossiers.size {
+    if marked[i] and not satisfied[i] {
+      any j in 0..dossiers.size {
+        requirements[i].children.has(requirements[j].id) and not satisfied[j]
+      }
+    }
+  }
+
+  prove every i in 0..dossiers.size {
+    if marked[i] { satisfied[i] }
+  } by {
+    holds_on_every_level(marked, satisfied, levels, levels[i] + 1)
+  }
+
+  for i, row in with_credit {
+    prove if marked[i] { satisfied[i] }
+    if row.is_satisfied() and not row.is_by_similarity() and not without[i].is_satisfied() {
+      return false
+    }
+  }
+
+  true
+}
+
 // Returns the tests that support no requirement, in the test server's order.
 pub fn unlinked(dossiers: [Dossier], procedures: [Procedure]) -> List<Procedure> {
   claim every procedure in result { procedures.has(procedure) }
