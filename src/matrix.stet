@@ -339,6 +339,22 @@ pub fn rows(dossiers: [Dossier], catalog: Set<Id>, target: Target) -> List<Row> 
     }
   }
 
+  // No credited hardware looks like the chosen one, so none can clear a failure on it.
+  prove every dossier in dossiers {
+    every failure in dossier.runs {
+      if failure.hardware is some(name)
+          and (name == target.hardware or looks_alike(name, target.hardware))
+          and promises.is_cleared(dossier, failure, target) {
+        any pass in dossier.runs {
+          promises.is_retest(dossier, pass, failure, target)
+            and pass.hardware == target.hardware
+            and pass.revision is some(tested)
+            and tested >= (failure.revision else dossier.requirement.revision)
+        }
+      }
+    }
+  }
+
   requirements = dossiers.map(dossier => dossier.requirement)
   rolled = rolled_up(own_rows(dossiers, catalog, breakdown.circular(requirements), target))
 
@@ -368,10 +384,6 @@ proof fn verified_without_credit(dossier: Dossier, row: Row, catalog: Set<Id>, t
         and promises.is_cleared(dossier, failure, target)
         and promises.is_cleared(dossier, failure, plain)
     }
-  }
-
-  prove every procedure in dossier.requirement.procedures {
-    promises.has_valid_pass(dossier, procedure, plain)
   }
 }
 
