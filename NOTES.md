@@ -1,7 +1,7 @@
 # Notes
 
 ## Open questions
-None.
+- **May `--since` drop a dry run's failure that was never cleared?** The ticket leaves every dry run out, but doesn't mention rules 4, 5, 7 and 9. Say that P failed on my hardware in a dry run, and its only later pass was on credited hardware, or against older wording. Leaving the failure out would sign the requirement off. So would leaving out the failure of a procedure that isn't linked. For now those rules win, and such a failure is still a `failed` gap. If a rehearsal's failure means nothing, they need an exception. Until then, the lab can retest it or void the run.
 
 ## Rules that must always hold
 1. Every requirement in the edition has exactly one row.
@@ -14,8 +14,14 @@ None.
 8. If I get a report, it's made from all of the servers' records. A server that's down, or sends part of a list, never looks like "no failures".
 9. A failure on my hardware is never cleared by a pass on other hardware.
 10. A row that says just `satisfied` would also be satisfied without `--similarity`.
+11. A dry run is never cited as evidence, on my hardware or on any other.
+12. If no run finished before `--since`, each requirement has the same status and evidence as without the option.
 
 ## Other rules
+- With `--since TIME`, a run that finished before TIME is a dry run, on any hardware. One that finished at TIME is formal. Times are compared to the microsecond, and finer digits are dropped.
+- A dry run's pass doesn't count, and no gap names it. It still clears an earlier dry run's failure, if it would without the option.
+- A dry run's failure that applies and hasn't been cleared is a `failed` gap only where leaving it out would break a rule above. For a linked procedure, that's when it has a formal pass that counts, which would otherwise be cited. For a procedure that isn't linked, it's when the requirement has no gap of any other sort. The gap says that the failure was in a dry run.
+- With `--since`, the summary and the `missing` gap of a procedure with no pass give TIME in UTC, written as a run's time is.
 - A similarity statement credits its `from_hardware` for each requirement that it lists, if its `to_hardware` is exactly the chosen one. It doesn't reach children, work backwards or chain with another. It credits nothing if its `from_hardware` looks like the chosen name. A listed id that isn't in the edition is ignored.
 - A pass on the exact name of credited hardware is judged as one on the chosen hardware is, so against older wording it needs an approval too.
 - A failure is applicable if it's on the chosen hardware, on credited hardware or on a name that looks like either, and against the edition's wording or any wording back to the oldest approved one. A failure that doesn't record its hardware or its wording is taken to match. It needn't come from a linked procedure.
@@ -25,7 +31,7 @@ None.
 - The tests that "support no requirement" are the procedures on the test server that no requirement of this edition links. A linked procedure that has no usable pass is a gap instead.
 - A failure is cleared only by a strictly later pass of the same procedure that counts, and whose revision is at least the failure's. The pass has to be on the chosen hardware, or on credited hardware that looks like the failure's. A failure with no recorded revision is taken to be against the edition's, and one with no recorded hardware to be on the chosen one. This goes for procedures that aren't linked too. The requirement's other procedures don't have to be run again.
 - A pass and a failure that finished at the same instant count as a failure. Where several runs tie for the latest, the first in the server's order is named.
-- A procedure with open failures gets one gap and no evidence. The gap cites the latest of them, and the statement that made it apply, if one did. If any later pass counts, it also names the latest of those. The reason is `other hardware` if that pass's hardware can't clear the failure, and otherwise `older wording`. It names no pass that doesn't count.
+- A procedure with open failures gets one gap and no evidence, apart from the dry runs that are left out. The gap cites the latest of them, and the statement that made it apply, if one did. If any later pass counts, it also names the latest of those. The reason is `other hardware` if that pass's hardware can't clear the failure, and otherwise `older wording`. It names no pass that doesn't count.
 - A procedure that's passing is cited by its latest counting pass on the chosen hardware, if that's later than all of its applicable failures, and otherwise by its latest pass that counts. That needn't be the one that cleared a failure.
 - A pass on credited hardware is cited with its statement's id and approver, beside any approval of wording. Wherever several statements would do, the first in the server's order is named.
 - A satisfied requirement reads `satisfied by similarity` if it cites a pass on credited hardware, or any child has that status. It counts as satisfied for its parents, the summary and the exit code. With `--similarity`, the summary always gives their number, even 0.
