@@ -19,6 +19,7 @@
 
 ## Other rules
 - With `--since TIME`, a run that finished before TIME is a dry run, on any hardware. One that finished at TIME is formal. Times are compared to the microsecond, and finer digits are dropped.
+- TIME is read just as a run's finishing time is, so both may have a space for the `T`, or a zone such as `+0200` or `+02`.
 - A dry run's pass doesn't count, and no gap names it. It still clears an earlier dry run's failure, if it would without the option.
 - A dry run's failure that applies and hasn't been cleared is a `failed` gap only where leaving it out would break a rule above. For a linked procedure, that's when it has a formal pass that counts, which would otherwise be cited. For a procedure that isn't linked, it's when the requirement has no gap of any other sort. The gap says that the failure was in a dry run.
 - With `--since`, the summary and the `missing` gap of a procedure with no pass give TIME in UTC, written as a run's time is.

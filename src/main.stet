@@ -1,4 +1,4 @@
-// evidence-matrix EDITION --hardware CONFIGURATION [--similarity] --out FOLDER
+// evidence-matrix EDITION --hardware CONFIGURATION [--similarity] [--since TIME] --out FOLDER
 //
 // Reads an edition of the requirements and the runs that tested them, and saves a report.
 import cli
@@ -20,11 +20,15 @@ data Options {
   edition: Id,       // the frozen edition of the requirements
   hardware: Id,      // the hardware configuration that's being certified
   similarity: Bool,  // take credit for tests on other hardware, under similarity statements
+  since: Moment?,    // when formal testing began, in RFC 3339. Earlier runs are dry runs
   out: cli.File,     // a new folder for the report
 }
 
 Options is cli.Cli {
-  edition as "EDITION", hardware as "--hardware CONFIGURATION", out as "--out FOLDER"
+  edition as "EDITION",
+  hardware as "--hardware CONFIGURATION",
+  since as "--since TIME",
+  out as "--out FOLDER"
 }
 
 // A run that ends without a report.
@@ -115,13 +119,13 @@ fn read_dossiers(
   records.dossiers(listed, approvals, statements, runs)
 }
 
-fn target_now(hardware: Id, takes_credit: Bool) -> Target {
+fn target_now(hardware: Id, takes_credit: Bool, since: Moment?) -> Target {
   claim last Clock.now returned now and result.now == now
 
-  Target { hardware, now: Clock.now(), takes_credit }
+  Target { hardware, now: Clock.now(), takes_credit, since }
 }
 
-fn make_report(edition: Id, hardware: Id, takes_credit: Bool) -> Report {
+fn make_report(edition: Id, hardware: Id, takes_credit: Bool, since: Moment?) -> Report {
   // The report is made from just what was asked for and what was read, at the clock's own time.
   claim if succeeds {
     any Report.new returned made { identical(result, made) }
@@ -131,6 +135,7 @@ fn make_report(edition: Id, hardware: Id, takes_credit: Bool) -> Report {
     title == edition
       and target.hardware == hardware
       and target.takes_credit == takes_credit
+      and target.since == since
       and any target_now returned timed { target == timed }
       and any read_dossiers(edition: asked, takes_credit: with_statements) returned read_in {
         asked == edition and with_statements == takes_credit and dossiers == read_in
@@ -139,7 +144,7 @@ fn make_report(edition: Id, hardware: Id, takes_credit: Bool) -> Report {
   }
 
   // The time is read last, so that a run which finished meanwhile isn't in the future.
-  claim before target_now(_, _) { read_dossiers returned _ }
+  claim before target_now(_, _, _) { read_dossiers returned _ }
 
   (requirements, tests) = (requirements_server.configured(), test_server.configured()) catch e {
     fail Failure { cause: :bad_request, message: "{e}" }
@@ -148,7 +153,7 @@ fn make_report(edition: Id, hardware: Id, takes_credit: Bool) -> Report {
   dossiers = read_dossiers(requirements, tests, edition, takes_credit)
   procedures = tests.procedures() catch e { fail unreadable("the procedures", "{e}") }
 
-  Report(edition, target_now(hardware, takes_credit), dossiers, procedures)
+  Report(edition, target_now(hardware, takes_credit, since), dossiers, procedures)
 }
 
 // The folder appears whole or not at all, so its files are always from the same run.
@@ -162,10 +167,11 @@ fn save(made: Report, folder: Path) {
 fn run(options: Options) -> Report {
   // Nothing is saved until all of the records have been read, and a failure to save isn't hidden.
   claim before save(saved, _) {
-    any make_report(edition, hardware, takes_credit) returned made {
+    any make_report(edition, hardware, takes_credit, since) returned made {
       edition == options.edition
         and hardware == options.hardware
         and takes_credit == options.similarity
+        and since == options.since
         and identical(saved, made)
     }
   }
@@ -183,7 +189,7 @@ fn run(options: Options) -> Report {
     fail Failure { cause: :bad_request, message: "{options.out.text()} already exists" }
   }
 
-  made = make_report(options.edition, options.hardware, options.similarity)
+  made = make_report(options.edition, options.hardware, options.similarity, options.since)
   save(made, options.out.path()) catch e {
     fail Failure { cause: :saving, message: "can't save the report: {e}" }
   }

@@ -694,3 +694,73 @@ test "the status of similarity reaches every ancestor, but a statement doesn't r
     expect saved("similarities") == if is_listed { ["R: P"] } else { [] }
   })
 }
+
+// ## The same edition, with formal testing from March
+
+const march = "2026-03-01T00:00:00Z"
+const since_march = "{command} --since {march}"
+
+test "--since goes anywhere, and takes a whole time in any zone, even in the future" {
+  (arguments, message) = each(
+    ("ED --hardware CFG-B --since 2026-03-01T00:00:00Z --out report", "REQUIREMENTS_URL"),
+    (
+      "--since 2099-03-01T02:00:00+02:00 ED --similarity --hardware CFG-B --out report",
+      "REQUIREMENTS_URL",
+    ),
+    ("ED --hardware CFG-B --since 2026-03-01 --out report", "--since"),
+    ("ED --hardware CFG-B --since 2026-03-01T00:00:00 --out report", "--since"),
+    ("ED --hardware CFG-B --since 2026-02-30T00:00:00Z --out report", "--since"),
+    ("ED --hardware CFG-B --since 1772323200 --out report", "--since"),
+    ("ED --hardware CFG-B --since '' --out report", "--since"),
+    ("ED --hardware CFG-B --since --out report", "--since"),
+  )
+  scenarios.run(main, autostart: false, () => expect_refusal(arguments, 2, message))
+}
+
+test "the summary, the page and a missing gap give the time in UTC" {
+  (given, shown) = each(
+    (march, march),
+    ("2026-03-01T02:00:00+02:00", march),
+    ("2026-02-28T19:00:00.25-05:00", "2026-03-01T00:00:00.25Z"),
+  )
+  serve_one(1, [])
+  with_servers(() => {
+    summary = "Edition ED-7 on CFG-B since {shown}: 0 of 1 satisfied, 1 gap, 0 unlinked tests."
+    expect run_command("{command} --since {given}")
+      == CommandResult { exit_code: 1, stdout: "{summary}\n" }
+    expect (read_file("report/report.html") else panic("the page wasn't saved")).contains(summary)
+
+    detail = "P has no pass on record for this requirement since {shown}"
+    expect saved_rows("gaps") == [["R", "missing", detail, "ED-7", "CFG-B"]]
+  })
+}
+
+test "--since takes just the spellings that a run's finishing time may have" {
+  spelling = each(
+    "2026-03-01t00:00:00z",
+    "2026-03-01 00:00:00Z",
+    "2026-03-01T02:00:00+0200",
+    "2026-03-01T02:00:00+02",
+    "2026-03-01T00:00:00.000000001Z",
+    "2026-03-01T00:00Z",
+    "2026-03-01T24:00:00Z",
+    "20260301T000000Z",
+  )
+  record = json.encode(run_in(3, :passed)).replace("2026-03-01T00:00:00.000Z", spelling)
+  expect record.contains(spelling)
+  is_time = (json.decode_strict<Run>(record).id == "T3") catch _ { false }
+  scenarios.run(main, autostart: false, () => {
+    message = if is_time { "REQUIREMENTS_URL" } else { "--since" }
+    expect_refusal("{command} --since '{spelling}'", 2, message)
+  })
+}
+
+test "an invalid dry run still stops the report" {
+  serve_one(1, [])
+  invalid = json.encode(run_in(1, :passed)).replace("passed", "rehearsed")
+  body = "\{\"total\":2,\"items\":[{invalid},{json.encode(run_in(4, :passed))}]\}"
+  with_servers(() => {
+    set_peer_behavior("tests", Behavior { path: "/runs", body })
+    expect_refusal(since_march, 3, "items[0].outcome")
+  })
+}

@@ -150,6 +150,6 @@ pub fn dossiers(
   made
 }
 
-// The hardware configuration that's being certified, the time of the report, and whether it takes
-// credit for tests on similar hardware.
-pub data Target { hardware: Id, now: Moment, takes_credit: Bool = false }
+// The hardware configuration that's being certified, the time of the report, whether it takes
+// credit for tests on similar hardware, and when formal testing began, if that was given.
+pub data Target { hardware: Id, now: Moment, takes_credit: Bool = false, since: Moment? = none }

@@ -37,7 +37,7 @@ pub fn Report.summary(self) -> Text {
   credit = if @target.takes_credit { " ({by_similarity} by similarity)" } else { "" }
   gaps = @rows.sum(row => row.gaps.size).with_noun("gap", "gaps")
   unlinked = @unlinked.size.with_noun("unlinked test", "unlinked tests")
-  "Edition {@edition} on {@target.hardware}:"
+  "Edition {@edition} on {@target.hardware}{tables.since_phrase(@target)}:"
     + " {satisfied} of {total} satisfied{credit}, {gaps}, {unlinked}."
 }
 
@@ -67,7 +67,7 @@ fn Report.csv_of(self, table: Table) -> Text {
 pub fn Report.files(self) -> List<(Text, Text)> {
   var contents: List<Table> = [
     tables.evidence_table(@rows),
-    tables.gaps_table(@rows),
+    tables.gaps_table(@rows, @target),
     tables.unlinked_table(@unlinked),
   ]
   if @target.takes_credit { contents.push(tables.similarities_table(@rows)) }

@@ -3,7 +3,7 @@ import time
 import ./coverage { Objection }
 import ./evidence { Evidence, Gap, Retest }
 import ./matrix { Row }
-import ./records { Procedure, Run, Statement }
+import ./records { Procedure, Run, Statement, Target }
 
 pub data Table {
   name: Text,   // for a file, and for the style sheet
@@ -14,6 +14,11 @@ pub data Table {
 }
 
 pub fn timestamp(moment: Moment) -> Text { "{time.Timestamp.of(moment)}" }
+
+// Says when formal testing began, to follow other words. It's empty if that wasn't given.
+pub fn since_phrase(target: Target) -> Text {
+  if target.since is some(start) { " since {timestamp(start)}" } else { "" }
+}
 
 // Says what a run covered.
 fn citation(run: Run) -> Text {
@@ -94,10 +99,12 @@ fn failure_detail(run: Run, statement: Statement?, retest: Retest?) -> Text {
 }
 
 // Returns a gap's kind, of which there are few enough to filter by, and its details.
-fn describe(gap: Gap) -> (Text, Text) {
+fn describe(gap: Gap, target: Target) -> (Text, Text) {
   match gap {
     :no_test => ("missing", "it links no procedure and has no children")
-    :no_pass(procedure) => ("missing", "{procedure} has no pass on record for this requirement")
+    :no_pass(procedure) => {
+      ("missing", "{procedure} has no pass on record for this requirement{since_phrase(target)}")
+    }
     :rejected_pass(pass, objection) => {
       (kind, reason) = explain(objection)
       (kind, "{citation(pass)}, but {reason}")
@@ -110,13 +117,15 @@ fn describe(gap: Gap) -> (Text, Text) {
   }
 }
 
-pub fn gaps_table(rows: [Row]) -> Table {
+pub fn gaps_table(rows: [Row], target: Target) -> Table {
   // There's a line for each gap, under its requirement's id.
   claim result.rows.size == rows.sum(row => row.gaps.size)
   claim every row in rows {
     every gap in row.gaps {
       any cells in result.rows {
-        cells.size == 3 and cells[0] == row.requirement.id and (cells[1], cells[2]) == describe(gap)
+        cells.size == 3
+          and cells[0] == row.requirement.id
+          and (cells[1], cells[2]) == describe(gap, target)
       }
     }
   }
@@ -124,7 +133,7 @@ pub fn gaps_table(rows: [Row]) -> Table {
   var lines = List<List<Text>>()
   for row in rows {
     for gap in row.gaps {
-      (kind, detail) = describe(gap)
+      (kind, detail) = describe(gap, target)
       lines.push([row.requirement.id, kind, detail])
     }
   }

@@ -1,4 +1,4 @@
-import ./samples { approval, requirement, run }
+import ./samples { approval, requirement, run, target }
 
 test "a row cites each run, and the approval that it needed" {
   shown: List<Evidence> = [
@@ -33,7 +33,7 @@ test "each gap has a line of its own" {
   ]
   row = Row { requirement: requirement("R1"), evidence: [], gaps }
   expect evidence_table([row]).rows[0][1] == "not satisfied"
-  expect gaps_table([row]).rows.map(cells => cells.join(" | ")).join("\n") == """
+  expect gaps_table([row], target()).rows.map(cells => cells.join(" | ")).join("\n") == """
     R1 | missing | it links no procedure and has no children
     R1 | missing | P1 has no pass on record for this requirement
     R1 | outdated | run passed-1 of P1 passed at 1970-01-02T00:00:00Z against revision 2 on CFG-B, but no approval carries that wording over to this edition
