@@ -46,7 +46,13 @@ pub fn statement_for_failure(dossier: Dossier, run: Run, target: Target) -> Stat
   })
 }
 
-// Returns why this run wouldn't count as a pass, or none if it would.
+pub fn is_dry_run(run: Run, target: Target) -> Bool {
+  claim result == not promises.is_formal(run, target)
+
+  target.since is some(start) and run.finished_at < start
+}
+
+// Returns why this run wouldn't count as a pass, or none if it would, were it formal.
 pub fn objection(dossier: Dossier, run: Run, target: Target) -> Objection? {
   claim if result is some(why) { promises.is_true_objection(dossier, run, target, why) }
 

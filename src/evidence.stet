@@ -168,22 +168,25 @@ fn standing(dossier: Dossier, procedure: Id, target: Target) -> Standing {
     failure.procedure == procedure and promises.is_true_failure(dossier, failure, retest, target)
   }
 
-  claim if result is :unproven { not promises.has_valid_pass(dossier, procedure, target) }
+  claim if result is :unproven { not promises.has_formal_pass(dossier, procedure, target) }
   claim if result is :passed(pass) {
     dossier.runs.has(pass)
       and pass.procedure == procedure
-      and promises.is_valid_pass(dossier, pass, target)
+      and promises.is_formal_pass(dossier, pass, target)
       and not promises.is_overridden(dossier, pass, target)
       and promises.is_best_pass(dossier, pass, target)
   }
 
   runs = deciding_runs(dossier, procedure, target)
-  last_pass = runs.filter(run => run.outcome is :passed).max_by(run => run.finished_at)
+
+  // A dry run's pass is never named, though it may have cleared a dry run's failure.
+  formal = runs.filter(run => not coverage.is_dry_run(run, target))
+  last_pass = formal.filter(run => run.outcome is :passed).max_by(run => run.finished_at)
 
   match (last_pass, last_open_failure(runs, dossier.requirement.revision, target.hardware)) {
     (some(pass), some(failure)) if pass.finished_at > failure.finished_at => :failed(failure, pass)
     (_, some(failure)) => :failed(failure, none)
-    (some(pass), none) => :passed(pass_without_credit(runs, target.hardware) else pass)
+    (some(pass), none) => :passed(pass_without_credit(formal, target.hardware) else pass)
     (none, none) => :unproven
   }
 }
@@ -192,6 +195,7 @@ fn standing(dossier: Dossier, procedure: Id, target: Target) -> Standing {
 fn nearest_miss(dossier: Dossier, procedure: Id, target: Target) -> Gap {
   rejected = dossier.runs.filter_map(run => {
     if run.procedure != procedure or run.outcome is not :passed { return none }
+    if coverage.is_dry_run(run, target) { return none }
     (run, try coverage.objection(dossier, run, target))
   })
 

@@ -190,3 +190,33 @@ test "a pass on the chosen hardware is cited unless a failure is at least as lat
   expect with_credit(each(runs, runs.reversed())).evidence.map(shown => shown.pass)
     == [if failure.finished_at < own.finished_at { own } else { credited }]
 }
+
+// ## With S1 from CFG-A, revision 2 approved, and formal testing from day 10
+
+fn since_day_10(runs: List<Run>) -> Assessment {
+  catalog: List<Id> = ["P1", "P2"]
+  subject = dossier(runs, [approval(2, 3)], similarities: [similarity()])
+  assess(subject, Set.of(catalog), Target { ..crediting(), since: samples.day(10) })
+}
+
+test "no kind of dry pass is evidence, or a near miss" {
+  pass = run(
+    :passed,
+    9,
+    revision: each(none, some(1), some(2), some(3), some(4)),
+    hardware: each(none, some("CFG-B"), some("CFG-A"), some("CFG-X")),
+  )
+  expect since_day_10([pass]) == Assessment { evidence: [], gaps: [:no_pass("P1")] }
+}
+
+test "a dry pass on the chosen hardware doesn't displace a formal one on credited hardware" {
+  credited = run(:passed, 10, hardware: "CFG-A")
+  expect since_day_10([run(:passed, 9), credited]).evidence.map(shown => shown.pass) == [credited]
+}
+
+test "a dry pass clears a dry failure, linked or not" {
+  procedure: Id = each("P1", "P2")
+  formal = run(:passed, 10, revision: 2, hardware: "CFG-A")
+  assessment = since_day_10([run(:failed, 1, procedure), run(:passed, 2, procedure), formal])
+  expect assessment.gaps.is_empty() and assessment.evidence.map(shown => shown.pass) == [formal]
+}

@@ -764,3 +764,86 @@ test "an invalid dry run still stops the report" {
     expect_refusal(since_march, 3, "items[0].outcome")
   })
 }
+
+fn expect_gap_since_march(
+  arguments: Str = since_march,
+  kind: Str = "missing",
+  detail: Str = "P has no pass on record for this requirement since 2026-03-01T00:00:00Z",
+) {
+  takes_credit = arguments.contains("--similarity")
+  credit = if takes_credit { " (0 by similarity)" } else { "" }
+  with_servers(() => {
+    stdout =
+      "Edition ED-7 on CFG-B since {march}: 0 of 1 satisfied{credit}, 1 gap, 0 unlinked tests.\n"
+    expect run_command(arguments) == CommandResult { exit_code: 1, stdout }
+    expect saved("evidence") == ["R: not satisfied"] and saved_rows("evidence")[0][5].is_empty()
+    expect saved_rows("gaps") == [["R", kind, detail, "ED-7", "CFG-B"]]
+    if takes_credit {
+      expect read_file("report/similarities.csv") == credit_heading
+    }
+  })
+}
+
+fn expect_pass_since_march(month: Int, arguments: Str = since_march) {
+  with_servers(() => {
+    stdout = "Edition ED-7 on CFG-B since {march}: 1 of 1 satisfied, 0 gaps, 0 unlinked tests.\n"
+    expect run_command(arguments) == CommandResult { stdout }
+    expect saved_rows("evidence") == [
+      ["R", "satisfied", "1", "R shall hold.", "", told(month, :passed, "CFG-B"), "ED-7", "CFG-B"],
+    ]
+    expect saved_rows("gaps").is_empty() and saved_rows("unlinked-tests").is_empty()
+  })
+}
+
+test "a dry run's pass leaves its procedure missing, but only with the option" {
+  serve_one(1, [run_in(1, :passed)])
+  if each(true, false) {
+    expect_gap_since_march()
+  } else {
+    expect_satisfied(told(1, :passed, "CFG-B"))
+  }
+}
+
+test "a pass at the very time is formal, and one just before it isn't" {
+  arguments = "{command} --since {each(march, "2026-03-01T02:00:00+02:00")}"
+  early = each(0s, 1us, 1s)
+  pass = run_in(3, :passed)
+  serve_one(1, [Run { ..pass, finished_at: pass.finished_at - early }])
+  if early == 0s {
+    expect_pass_since_march(3, arguments)
+  } else {
+    expect_gap_since_march(arguments)
+  }
+}
+
+test "after a dry run's failure, a formal pass is cited and a dry one isn't" {
+  month = each(2, 4)
+  serve_one(1, [run_in(1, :failed), run_in(month, :passed)])
+  if month == 4 { expect_pass_since_march(4) } else { expect_gap_since_march() }
+}
+
+test "a gap cites a formal pass on other hardware, and not a dry run that came nearer" {
+  serve_one(1, [run_in(1, :passed), run_in(4, :passed, hardware: "CFG-A")])
+  expect_gap_since_march(
+    kind: "wrong hardware",
+    detail: "{told(4, :passed, "CFG-A")}, but that isn't the hardware being certified",
+  )
+}
+
+test "credit is taken for a formal pass, and not for a dry one" {
+  month = each(2, 4)
+  serve_one(1, [run_in(1, :passed), run_in(month, :passed, hardware: "CFG-A")])
+  Peers.similarities = [statement()]
+  if month == 2 { return expect_gap_since_march("{since_march} --similarity") }
+
+  with_servers(() => {
+    stdout = "Edition ED-7 on CFG-B since {march}: 1 of 1 satisfied (1 by similarity),"
+      + " 0 gaps, 0 unlinked tests.\n"
+    expect run_command("{since_march} --similarity") == CommandResult { stdout }
+    expect saved("evidence") == ["R: satisfied by similarity"]
+    expect saved_rows("evidence")[0][5]
+      == "{told(4, :passed, "CFG-A")}, credited by Engineering in S1"
+    expect read_file("report/similarities.csv")
+      == credit_heading + "R,P,T4,CFG-A,S1,Engineering,ED-7,CFG-B\r\n"
+  })
+}

@@ -335,7 +335,7 @@ pub fn rows(dossiers: [Dossier], catalog: Set<Id>, target: Target) -> List<Row> 
   // A verified requirement with no children has a first procedure, whose pass is the one needed.
   prove every dossier in dossiers {
     if promises.is_verified(dossier, catalog, target) and dossier.requirement.children.is_empty() {
-      promises.has_valid_pass(dossier, dossier.requirement.procedures[0], target)
+      promises.has_formal_pass(dossier, dossier.requirement.procedures[0], target)
     }
   }
 

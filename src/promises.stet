@@ -55,8 +55,8 @@ pub spec fn is_statement_for_failure(
   named == dossier.statements.first_where(statement => brings_in(statement, failure, target))
 }
 
-// A pass counts if it was on the right hardware, against the edition's wording or an approved older
-// one, and isn't dated in the future.
+// A pass is valid if it was on the right hardware, against the edition's wording or an approved
+// older one, and isn't dated in the future. That's enough to clear a failure.
 pub spec fn is_valid_pass(dossier: Dossier, run: Run, target: Target) -> Bool {
   current = dossier.requirement.revision
   run.outcome is :passed
@@ -64,6 +64,16 @@ pub spec fn is_valid_pass(dossier: Dossier, run: Run, target: Target) -> Bool {
     and run.finished_at <= target.now
     and run.revision is some(tested)
     and (tested == current or (tested < current and is_approved(dossier, tested)))
+}
+
+pub spec fn is_formal(run: Run, target: Target) -> Bool {
+  start = target.since else return true
+  run.finished_at >= start
+}
+
+// Only such a pass counts, or is named as a retest.
+pub spec fn is_formal_pass(dossier: Dossier, run: Run, target: Target) -> Bool {
+  is_valid_pass(dossier, run, target) and is_formal(run, target)
 }
 
 // A failure applies unless its record shows that it was about other hardware or other wording.
@@ -84,9 +94,9 @@ pub spec fn is_applicable_failure(dossier: Dossier, run: Run, target: Target) ->
     and is_in_range
 }
 
-pub spec fn has_valid_pass(dossier: Dossier, procedure: Id, target: Target) -> Bool {
+pub spec fn has_formal_pass(dossier: Dossier, procedure: Id, target: Target) -> Bool {
   any run in dossier.runs {
-    run.procedure == procedure and is_valid_pass(dossier, run, target)
+    run.procedure == procedure and is_formal_pass(dossier, run, target)
   }
 }
 
@@ -140,7 +150,7 @@ pub spec fn is_open_failure(dossier: Dossier, failure: Run, target: Target) -> B
 
 pub spec fn is_passing(dossier: Dossier, procedure: Id, catalog: Set<Id>, target: Target) -> Bool {
   catalog.has(procedure)
-    and has_valid_pass(dossier, procedure, target)
+    and has_formal_pass(dossier, procedure, target)
     and not has_open_failure(dossier, procedure, target)
 }
 
@@ -148,7 +158,7 @@ pub spec fn is_passing(dossier: Dossier, procedure: Id, catalog: Set<Id>, target
 // and is only used if each on the chosen hardware has been overridden.
 pub spec fn is_best_pass(dossier: Dossier, pass: Run, target: Target) -> Bool {
   every other in dossier.runs {
-    if other.procedure == pass.procedure and is_valid_pass(dossier, other, target) {
+    if other.procedure == pass.procedure and is_formal_pass(dossier, other, target) {
       if pass.hardware == target.hardware {
         other.hardware != target.hardware or other.finished_at <= pass.finished_at
       } else {
@@ -164,7 +174,7 @@ pub spec fn is_best_pass(dossier: Dossier, pass: Run, target: Target) -> Bool {
 pub spec fn is_evidence(dossier: Dossier, pass: Run, target: Target) -> Bool {
   dossier.runs.has(pass)
     and dossier.requirement.procedures.has(pass.procedure)
-    and is_valid_pass(dossier, pass, target)
+    and is_formal_pass(dossier, pass, target)
     and not is_overridden(dossier, pass, target)
     and not has_open_failure(dossier, pass.procedure, target)
     and is_best_pass(dossier, pass, target)
@@ -236,8 +246,8 @@ pub spec fn is_true_objection(dossier: Dossier, run: Run, target: Target, why: O
   }
 }
 
-// Whether this is the latest open failure of its procedure, and `retest` is the latest retest, if
-// there has been one.
+// Whether this is the latest open failure of its procedure, and `retest` is the latest formal
+// retest, if there has been one.
 pub spec fn is_true_failure(dossier: Dossier, failure: Run, retest: Run?, target: Target) -> Bool {
   is_open_failure(dossier, failure, target)
     and every other in dossier.runs {
@@ -246,10 +256,12 @@ pub spec fn is_true_failure(dossier: Dossier, failure: Run, retest: Run?, target
       }
     }
     and if retest is some(named) {
-      dossier.runs.has(named) and is_retest(dossier, named, failure, target)
+      dossier.runs.has(named)
+        and is_retest(dossier, named, failure, target)
+        and is_formal(named, target)
     }
     and every pass in dossier.runs {
-      if is_retest(dossier, pass, failure, target) {
+      if is_retest(dossier, pass, failure, target) and is_formal(pass, target) {
         retest is some(named) and named.finished_at >= pass.finished_at
       }
     }
@@ -279,25 +291,28 @@ pub spec fn is_true_gap(dossier: Dossier, gap: Gap, catalog: Set<Id>, target: Ta
   match gap {
     :no_test => linked.is_empty() and dossier.requirement.children.is_empty()
     :unknown_procedure(procedure) => linked.has(procedure) and not catalog.has(procedure)
-    :no_pass(procedure) => linked.has(procedure)
-      and every run in dossier.runs { run.procedure != procedure or run.outcome is not :passed }
+    :no_pass(procedure) => linked.has(procedure) and every run in dossier.runs {
+      run.procedure != procedure or run.outcome is not :passed or not is_formal(run, target)
+    }
     :rejected_pass(pass, why) => {
       dossier.runs.has(pass)
         and pass.outcome is :passed
+        and is_formal(pass, target)
         and linked.has(pass.procedure)
         and is_true_objection(dossier, pass, target, why)
-        and not has_valid_pass(dossier, pass.procedure, target)
+        and not has_formal_pass(dossier, pass.procedure, target)
     }
     :failure(_, _, _) => is_true_failure_gap(dossier, gap, target)
     :missing_child(_) | :unsatisfied_child(_) | :circular => false
   }
 }
 
-// Whether the requirement has ever passed on this hardware, or on hardware that one of its own
-// statements leads from to this.
+// Whether the requirement has ever passed in formal testing, on this hardware or on hardware that
+// one of its own statements leads from to this.
 pub spec fn has_ever_passed(dossier: Dossier, target: Target) -> Bool {
   any run in dossier.runs {
     run.outcome is :passed
+      and is_formal(run, target)
       and (run.hardware == target.hardware or any statement in dossier.statements {
         target.takes_credit
           and run.hardware == statement.from_hardware
