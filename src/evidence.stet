@@ -1,7 +1,9 @@
 // Weighs the runs of one requirement, and says what they show and what's lacking.
 import ./coverage { Objection }
 import ./promises
-import ./records { Approval, Dossier, Id, Revision, Run, Statement, Target, bare_spelling }
+import ./records {
+  Approval, Dossier, Id, Requirement, Revision, Run, Statement, Target, bare_spelling,
+}
 
 // A pass that stands, with the approval that it needs if it was against older wording, and the
 // statement that it needs if it was on other hardware.
@@ -259,6 +261,10 @@ fn assess_linked(dossier: Dossier, catalog: Set<Id>, target: Target) -> Assessme
 
     match standing(dossier, procedure, target) {
       :passed(pass) => evidence.push(evidence_from(dossier, pass, target))
+      // With no formal pass to hold back, a dry run's failure can be left out.
+      :failed(failure, none) if coverage.is_dry_run(failure, target) => {
+        gaps.push(nearest_miss(dossier, procedure, target))
+      }
       :failed(failure, retest) => gaps.push(gap_from(dossier, failure, retest, target))
       :unproven => gaps.push(nearest_miss(dossier, procedure, target))
     }
@@ -296,4 +302,15 @@ pub fn assess(dossier: Dossier, catalog: Set<Id>, target: Target) -> Assessment 
   }
 
   assessment
+}
+
+// Leaves out the dry runs' failures of unlinked procedures, unless that would leave no gap, and so
+// sign off a requirement whose failure was never cleared.
+pub fn gaps_to_report(requirement: Requirement, take gaps: List<Gap>, target: Target) -> List<Gap> {
+  others = gaps.filter(gap => {
+    :failure(run, _, _) = gap else return true
+    not coverage.is_dry_run(run, target) or requirement.procedures.has(run.procedure)
+  })
+
+  if others.is_empty() { gaps } else { others }
 }

@@ -220,3 +220,23 @@ test "a dry pass clears a dry failure, linked or not" {
   assessment = since_day_10([run(:failed, 1, procedure), run(:passed, 2, procedure), formal])
   expect assessment.gaps.is_empty() and assessment.evidence.map(shown => shown.pass) == [formal]
 }
+
+test "a dry failure is left out if its procedure has no formal pass that counts" {
+  dry: List<Run> = [run(:failed, 1), run(:passed, 2, revision: 2)]
+  outdated = run(:passed, 10, revision: 1)
+  expect since_day_10(copy dry[..each(1, 2)]).gaps == [:no_pass("P1")]
+  expect since_day_10(dry + [outdated]).gaps == [:rejected_pass(outdated, :older_wording)]
+}
+
+test "a formal failure is cited as it is without the option" {
+  failure = run(:failed, 10)
+  expect since_day_10([run(:failed, 1), run(:passed, 9), failure]).gaps
+    == [:failure(failure, none, none)]
+}
+
+test "a dry failure on credited hardware holds back a pass against older wording" {
+  failure = run(:failed, 1, hardware: "CFG-A")
+  pass = run(:passed, 10, revision: 2, hardware: "CFG-A")
+  gap: Gap = :failure(failure, Frozen.of(similarity()), :against_older_wording(pass))
+  expect since_day_10([failure, pass]) == Assessment { evidence: [], gaps: [gap] }
+}

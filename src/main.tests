@@ -847,3 +847,45 @@ test "credit is taken for a formal pass, and not for a dry one" {
       == credit_heading + "R,P,T4,CFG-A,S1,Engineering,ED-7,CFG-B\r\n"
   })
 }
+
+test "a dry run's failure is left out where that signs nothing off" {
+  serve_one(1, [Run { ..run_in(1, :failed), procedure: each("P", "Q") }])
+  expect_gap_since_march()
+}
+
+const dry_run_note = "; the failure was in a dry run, but still has to be cleared"
+
+test "a formal pass against older wording doesn't clear a dry run's failure" {
+  serve_one(2, [run_in(1, :failed, 2), run_in(4, :passed, 1)])
+  expect_gap_since_march(
+    kind: "failed",
+    detail: "run T1 of P failed at 2026-01-01T00:00:00Z against revision 2 on CFG-B,"
+      + " and {told(4, :passed, "CFG-B")}, but that's older wording{dry_run_note}",
+  )
+}
+
+test "a formal pass on credited hardware doesn't clear a dry run's failure on the chosen one" {
+  serve_one(1, [run_in(1, :failed), run_in(4, :passed, hardware: "CFG-A")])
+  Peers.similarities = [statement()]
+  expect_gap_since_march(
+    "{since_march} --similarity",
+    "failed",
+    "{told(1, :failed, "CFG-B")}, and {told(4, :passed, "CFG-A")},"
+      + " but that's other hardware{dry_run_note}",
+  )
+}
+
+test "an unlinked procedure's dry failure stands until it's cleared, even in a dry run" {
+  serve_one(1, [Run { ..run_in(1, :failed), procedure: "Q" }, run_in(4, :passed)])
+  if each(true, false) {
+    Peers.runs.push(Run { ..run_in(2, :passed), procedure: "Q" })
+    return expect_pass_since_march(4)
+  }
+
+  with_servers(() => {
+    expect run_command(since_march).exit_code == 1
+    detail = "run T1 of Q failed at 2026-01-01T00:00:00Z against revision 1 on CFG-B,"
+      + " and no later pass of Q counts{dry_run_note}"
+    expect saved_rows("gaps") == [["R", "failed", detail, "ED-7", "CFG-B"]]
+  })
+}

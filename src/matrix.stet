@@ -61,7 +61,7 @@ fn child_gaps(parent: Requirement, gap_of: fn(Id) -> Gap?) -> List<Gap> {
 
 // Gives each parent a gap for each of its children that isn't satisfied, and tells it of any credit
 // that's taken below it.
-fn rolled_up(rows: [Row]) -> List<Row> {
+fn rolled_up(rows: [Row], target: Target) -> List<Row> {
   claim result.size == rows.size
   claim every i, row in result {
     row.requirement == rows[i].requirement and row.evidence == rows[i].evidence
@@ -101,7 +101,8 @@ fn rolled_up(rows: [Row]) -> List<Row> {
     })
 
     has_credit_below = row.requirement.children.any(child => credited.has(child))
-    Row { ..row, gaps: row.gaps + inherited, has_credit_below }
+    gaps = evidence.gaps_to_report(row.requirement, row.gaps + inherited, target)
+    Row { ..row, gaps, has_credit_below }
   })
 
   // The set has exactly the ids of the rows that end up with a gap.
@@ -356,7 +357,7 @@ pub fn rows(dossiers: [Dossier], catalog: Set<Id>, target: Target) -> List<Row> 
   }
 
   requirements = dossiers.map(dossier => dossier.requirement)
-  rolled = rolled_up(own_rows(dossiers, catalog, breakdown.circular(requirements), target))
+  rolled = rolled_up(own_rows(dossiers, catalog, breakdown.circular(requirements), target), target)
 
   spec levels = requirements.map(each => breakdown.level_of(requirements, each.id))
   prove every i, row in rolled {

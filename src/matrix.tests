@@ -76,3 +76,20 @@ test "credit marks only the satisfied rows that are above it" {
   expect rows(dossiers, Set.of(catalog), crediting()).map(row => row.is_by_similarity())
     == [true, false, true, false, false]
 }
+
+test "an unlinked procedure's dry failure is a gap only if nothing else is" {
+  failure = run(:failed, 0, "P2", of: "top")
+  (own, below) = (each(records.Outcome.all), each(records.Outcome.all))
+  var top = tested("top", own, ["a"])
+  top.runs.push(failure)
+
+  var expected = List<Gap>()
+  if own is :failed { expected.push(:failure(top.runs[0], none, none)) }
+  if own is :voided { expected.push(:no_pass("P1")) }
+  if below is not :passed { expected.push(:unsatisfied_child("a")) }
+  if expected.is_empty() { expected.push(:failure(failure, none, none)) }
+
+  catalog: List<Id> = ["P1"]
+  formal = Target { ..target(), since: samples.day(1) }
+  expect rows([top, tested("a", below)], Set.of(catalog), formal)[0].gaps == expected
+}

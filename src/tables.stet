@@ -87,7 +87,7 @@ table explain(objection: Objection) -> (Str, Str) {
   :other_hardware      => ("wrong hardware", "that isn't the hardware being certified")
 }
 
-fn failure_detail(run: Run, statement: Statement?, retest: Retest?) -> Text {
+fn failure_detail(run: Run, statement: Statement?, retest: Retest?, target: Target) -> Text {
   cause = if statement is some(applied) { ", which applies under {applied.id}" } else { "" }
   sequel = match retest {
     none => "no later pass of {run.procedure} counts"
@@ -95,7 +95,13 @@ fn failure_detail(run: Run, statement: Statement?, retest: Retest?) -> Text {
     some(:against_older_wording(pass)) => "{citation(pass)}, but that's older wording"
   }
 
-  "{citation(run)}{cause}, and {sequel}"
+  note = if coverage.is_dry_run(run, target) {
+    "; the failure was in a dry run, but still has to be cleared"
+  } else {
+    ""
+  }
+
+  "{citation(run)}{cause}, and {sequel}{note}"
 }
 
 // Returns a gap's kind, of which there are few enough to filter by, and its details.
@@ -109,7 +115,7 @@ fn describe(gap: Gap, target: Target) -> (Text, Text) {
       (kind, reason) = explain(objection)
       (kind, "{citation(pass)}, but {reason}")
     }
-    :failure(run, statement, retest) => ("failed", failure_detail(run, statement, retest))
+    :failure(run, statement, retest) => ("failed", failure_detail(run, statement, retest, target))
     :unknown_procedure(procedure) => ("broken link", "{procedure} isn't on the test server")
     :missing_child(child) => ("broken link", "its child {child} isn't in this edition")
     :circular => ("broken link", "its breakdown leads back to itself")
