@@ -139,7 +139,8 @@ test "what's saved from the servers' records agrees with the model" (
     Peers.similarities = world.similarities()
     Peers.procedures = model.procedures()
     Peers.runs = world.runs(now)
-    arguments = if world.takes_credit { with_credit } else { command }
+    var arguments: Text = if world.takes_credit { with_credit } else { command }
+    if world.start(now) is some(start) { arguments += " --since {time.Timestamp.of(start)}" }
     if world.entries.is_empty() { return expect_refusal(arguments, 2, "has no requirements") }
 
     expect run_command(arguments).exit_code == if world.has_gaps() { 1 } else { 0 }

@@ -29,6 +29,7 @@ pub data World {
   trials: List<Trial>,
   signoffs: List<Signoff> = [],
   takes_credit: Bool = false,
+  since: Day? = none,
 }
 
 const current = 2
@@ -108,6 +109,8 @@ pub fn World.similarities(self) -> List<Similarity> {
 }
 
 fn moment_of(day: Int, now: Moment) -> Moment { now + 24h * (day - today) }
+
+pub fn World.start(self, now: Moment) -> Moment? { @since.map(day => moment_of(day, now)) }
 
 pub fn World.runs(self, now: Moment) -> List<Run> {
   List.filled_by(@trials.size, i => {
@@ -225,7 +228,10 @@ fn World.status(self, name: Name) -> Text {
   if is_plain { "satisfied" } else { "satisfied by similarity" }
 }
 
-pub fn World.has_gaps(self) -> Bool { @entries.any((name, _) => not @is_satisfied(name, [])) }
+pub fn World.has_gaps(self) -> Bool {
+  judged = @without_dry_runs()
+  @entries.any((name, _) => not judged.is_satisfied(name, []))
+}
 
 fn World.leads_to(self, from: Name, to: Name, steps: Int) -> Bool {
   entry = @entries.get(from) else return false
@@ -250,6 +256,7 @@ data Gap {
   statement: Int? = none,
   later_pass: Text? = none,
   reason: Text? = none,
+  is_dry: Bool = false,
 }
 
 fn Gap.is_told_by(self, kind: Str, detail: Str) -> Bool {
@@ -258,6 +265,7 @@ fn Gap.is_told_by(self, kind: Str, detail: Str) -> Bool {
     and detail.contains(if @statement is some(at) { "under S{at}," } else { "" })
     and detail.contains("under S") == (@statement is not none)
     and detail.contains(@later_pass else "")
+    and detail.contains("dry run") == @is_dry
     and ["older wording", "other hardware"].all(why => detail.contains(why) == (@reason == why))
 }
 
@@ -284,13 +292,17 @@ fn World.test_gap(self, name: Name, by: Test, is_linked: Bool, now: Moment) -> G
       reason: later.map(pass => {
         if has_rig_to_clear(pass, word) { "older wording" } else { "other hardware" }
       }),
+      is_dry: @is_dry(word),
     }
   }
 
   if not is_linked { return none }
   passes = @trials.filter(trial => trial.of == name and trial.by == by and trial.outcome is :passed)
-  nearest = passes.min_by(pass => (@miss(pass).0, -pass.day))
-    else return Gap { kind: "missing", mention: "{by.name} has no pass" }
+  since = if @start(now) is some(start) { " since {time.Timestamp.of(start)}" } else { "" }
+  nearest = passes.min_by(pass => (@miss(pass).0, -pass.day)) else return Gap {
+    kind: "missing",
+    mention: "{by.name} has no pass on record for this requirement{since}",
+  }
 
   Gap { kind: @miss(nearest).1, mention: mention_of(nearest, now) }
 }
@@ -312,6 +324,45 @@ fn World.gaps(self, name: Name, entry: Entry, now: Moment) -> List<Gap> {
   }
 
   gaps
+}
+
+// ## Dry runs
+
+fn World.is_dry(self, trial: Trial) -> Bool { @since is some(day) and trial.day < day }
+
+// Whether this is a failure that was never cleared, unless its linked procedure lacks a formal
+// pass anyway.
+fn World.has_to_stand(self, trial: Trial) -> Bool {
+  entry = @entries.get(trial.of) else return false
+  has_formal_pass = @trials.any(pass => {
+    pass.of == trial.of and pass.by == trial.by and @counts(pass) and not @is_dry(pass)
+  })
+
+  trial.outcome is :failed
+    and @last_word(trial.of, trial.by) == trial
+    and (has_formal_pass or not entry.tests.has(trial.by))
+}
+
+// Voids the dry runs that are left out, so that the other runs keep their ids.
+fn World.without_dry_runs(self) -> World {
+  var judged = self
+  for edit trial in judged.trials {
+    if @is_dry(trial) and not @has_to_stand(trial) { trial.outcome = :voided }
+  }
+
+  // An unlinked procedure's failure can go too, if its requirement has another sort of gap.
+  for name, entry in @entries {
+    var trimmed = judged
+    for edit trial in trimmed.trials {
+      if trial.of == name and @is_dry(trial) and not entry.tests.has(trial.by) {
+        trial.outcome = :voided
+      }
+    }
+
+    if not trimmed.is_satisfied(name, []) { judged = trimmed }
+  }
+
+  judged
 }
 
 // ## Reading the saved tables
@@ -355,6 +406,10 @@ fn World.credit_lines(self) -> List<Text> {
 
 // `file` returns the text of one of the report's files.
 pub fn World.expect_tables(self, now: Moment, file: fn(Str) -> Text) {
+  @without_dry_runs().expect_judged_tables(now, file)
+}
+
+fn World.expect_judged_tables(self, now: Moment, file: fn(Str) -> Text) {
   evidence = csv.rows(file("evidence.csv"), ',')
   gaps = csv.rows(file("gaps.csv"), ',')
   expect evidence[1..].map(cells => cells[0]) == @entries.keys().map(name => copy name.name)

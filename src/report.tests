@@ -1,5 +1,5 @@
 import time
-import ./model { History, Name, Rig, World }
+import ./model { Day, History, Name, Rig, World }
 import ./records { Requirement, Run, Similarity }
 import ./samples { crediting, dossier, run, similarity, target }
 
@@ -148,7 +148,7 @@ test "a statement can't put a formula, a date or a number in a spreadsheet, or a
   expect not report.file("report.html").contains("<b>")
 }
 
-fn expect_agreement(world: World) {
+fn report_of(world: World) -> Report {
   now = target().now
   dossiers = world.requirements().map(requirement => Dossier {
     requirement,
@@ -159,11 +159,24 @@ fn expect_agreement(world: World) {
     runs: world.runs(now).filter(each => each.requirement == requirement.id),
   })
 
-  aim = if world.takes_credit { crediting() } else { target() }
-  report = Report("ED-7", aim, dossiers, model.procedures())
-  world.expect_tables(now, name => report.file(name))
-  report.expect_page_and_summary_match_tables()
-  expect report.has_gaps() == world.has_gaps()
+  aim = Target { ..target(), takes_credit: world.takes_credit, since: world.start(now) }
+  Report("ED-7", aim, dossiers, model.procedures())
+}
+
+// Tries the records without --since, and with each day as the start of formal testing.
+fn expect_agreement(records: World) {
+  starts: List<Day?> = [none, 98, 99, 100, 101]
+  for since in starts {
+    world = World { ..records, since }
+    report = report_of(world)
+    world.expect_tables(target().now, name => report.file(name))
+    report.expect_page_and_summary_match_tables()
+    expect report.has_gaps() == world.has_gaps()
+  }
+
+  // No run is earlier than day 98.
+  expect report_of(World { ..records, since: 98 }).rows
+    == report_of(World { ..records, since: none }).rows
 }
 
 test "the saved tables agree with the model" (
