@@ -280,7 +280,11 @@ fn unlinked_failures(dossier: Dossier, target: Target) -> List<Gap> {
       or not promises.has_open_failure(dossier, run.procedure, target)
   }
 
-  claim every gap in result { promises.is_true_failure_gap(dossier, gap, target) }
+  claim every gap in result {
+    promises.is_true_failure_gap(dossier, gap, target)
+      and gap is :failure(run, _, _)
+      and not dossier.requirement.procedures.has(run.procedure)
+  }
 
   Set.of(dossier.runs.map(run => run.procedure)).keys().filter_map(procedure => {
     if dossier.requirement.procedures.has(procedure) { return none }
@@ -307,6 +311,14 @@ pub fn assess(dossier: Dossier, catalog: Set<Id>, target: Target) -> Assessment 
 // Leaves out the dry runs' failures of unlinked procedures, unless that would leave no gap, and so
 // sign off a requirement whose failure was never cleared.
 pub fn gaps_to_report(requirement: Requirement, take gaps: List<Gap>, target: Target) -> List<Gap> {
+  claim result.is_empty() == (old gaps).is_empty()
+  claim every gap in result { (old gaps).has(gap) }
+  claim every gap in old gaps {
+    result.has(gap) or promises.is_unlinked_dry_failure(requirement, gap, target)
+  }
+
+  claim promises.has_no_needless_dry_run(requirement, result, target)
+
   others = gaps.filter(gap => {
     :failure(run, _, _) = gap else return true
     not coverage.is_dry_run(run, target) or requirement.procedures.has(run.procedure)

@@ -79,6 +79,10 @@ fn rolled_up(rows: [Row], target: Target) -> List<Row> {
   }
 
   claim every row in result {
+    promises.has_no_needless_dry_run(row.requirement, row.gaps, target)
+  }
+
+  claim every row in result {
     if row.is_satisfied() {
       row.has_credit_below == has_child_by_similarity(result, row.requirement)
     }
@@ -119,7 +123,21 @@ fn rolled_up(rows: [Row], target: Target) -> List<Row> {
     }
   }
 
-  // The other has the ids of the rows that cite credit, or have some below them.
+  // A gap that's new is about a child in the set.
+  prove every i, row in rolled {
+    every gap in row.gaps {
+      rows[i].gaps.has(gap)
+        or (gap is :unsatisfied_child(child)
+          and row.requirement.children.has(child)
+          and unsatisfied.has(child))
+    }
+  }
+
+  prove every id in unsatisfied {
+    any row in rolled { row.requirement.id == id and not row.gaps.is_empty() }
+  }
+
+  // The other set has the ids of the rows that cite credit, or have some below them.
   prove every i, row in rolled {
     row.cites_credit() == rows[i].cites_credit()
       and row.has_credit_below == rows[i].requirement.children.any(child => credited.has(child))
@@ -249,6 +267,18 @@ pub fn rows(dossiers: [Dossier], catalog: Set<Id>, target: Target) -> List<Row> 
         or is_unsatisfied_child(result, row.requirement, gap)
         or (gap is :circular
           and breakdown.circular(dossiers.map(each => each.requirement)).has(row.requirement.id))
+    }
+  }
+
+  // An unlinked procedure's failure in a dry run is only named if nothing else is in the way.
+  claim every row in result {
+    promises.has_no_needless_dry_run(row.requirement, row.gaps, target)
+  }
+
+  // The harm: the authority is shown a rehearsal as evidence.
+  claim every row in result {
+    every shown in row.evidence {
+      if target.since is some(start) { shown.pass.finished_at >= start }
     }
   }
 

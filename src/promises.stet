@@ -2,7 +2,7 @@
 // `looks_alike`, which is only tested.
 import ./coverage { Objection }
 import ./evidence { Evidence, Gap }
-import ./records { Approval, Dossier, Id, Run, Statement, Target, looks_alike }
+import ./records { Approval, Dossier, Id, Requirement, Run, Statement, Target, looks_alike }
 
 pub spec fn is_approved(dossier: Dossier, revision: Int) -> Bool {
   any approval in dossier.approvals {
@@ -302,9 +302,26 @@ pub spec fn is_true_gap(dossier: Dossier, gap: Gap, catalog: Set<Id>, target: Ta
         and is_true_objection(dossier, pass, target, why)
         and not has_formal_pass(dossier, pass.procedure, target)
     }
-    :failure(_, _, _) => is_true_failure_gap(dossier, gap, target)
+    :failure(run, _, _) => {
+      is_true_failure_gap(dossier, gap, target)
+        and (is_formal(run, target)
+          or not linked.has(run.procedure)
+          or has_formal_pass(dossier, run.procedure, target))
+    }
     :missing_child(_) | :unsatisfied_child(_) | :circular => false
   }
+}
+
+pub spec fn is_unlinked_dry_failure(requirement: Requirement, gap: Gap, target: Target) -> Bool {
+  gap is :failure(run, _, _)
+    and not is_formal(run, target)
+    and not requirement.procedures.has(run.procedure)
+}
+
+// Whether such a failure is left out if there's any other sort of gap.
+pub spec fn has_no_needless_dry_run(requirement: Requirement, gaps: [Gap], target: Target) -> Bool {
+  every gap in gaps { is_unlinked_dry_failure(requirement, gap, target) }
+    or every gap in gaps { not is_unlinked_dry_failure(requirement, gap, target) }
 }
 
 // Whether the requirement has ever passed in formal testing, on this hardware or on hardware that
