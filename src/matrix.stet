@@ -488,6 +488,79 @@ pub fn plain_rows_need_no_credit(dossiers: [Dossier], catalog: Set<Id>, target: 
   true
 }
 
+// Whether each satisfied row's children are satisfied, and on a lower level.
+spec fn is_layered(rows: [Row], levels: [Int]) -> Bool {
+  levels.size == rows.size and every level in levels { level >= 0 } and every i, row in rows {
+    every j, below in rows {
+      if row.is_satisfied() and row.requirement.children.has(below.requirement.id) {
+        below.is_satisfied() and levels[j] < levels[i]
+      }
+    }
+  }
+}
+
+// If only a child could stop a row of `these` from being satisfied in `those`, then nothing does.
+proof fn satisfied_in_both(these: [Row], those: [Row], levels: [Int]) {
+  require these.size == those.size, is_layered(these, levels)
+  require every i, row in these {
+    row.requirement == those[i].requirement
+      and if row.is_satisfied() and are_children_satisfied(those, row.requirement) {
+        those[i].is_satisfied()
+      }
+  }
+
+  claim every i, row in these {
+    if row.is_satisfied() { those[i].is_satisfied() }
+  }
+
+  spec marked = these.map(row => row.is_satisfied())
+  spec satisfied = those.map(row => row.is_satisfied())
+  prove every i in 0..these.size {
+    if marked[i] and not satisfied[i] {
+      any j in 0..these.size {
+        these[i].requirement.children.has(those[j].requirement.id) and not satisfied[j]
+      }
+    }
+  }
+
+  prove every i in 0..these.size {
+    if marked[i] { satisfied[i] }
+  } by {
+    holds_on_every_level(marked, satisfied, levels, levels[i] + 1)
+  }
+}
+
+// The harm: a well-chosen time hides a failure, and signs off what wouldn't be signed off without.
+// Nothing calls this either.
+pub fn since_satisfies_nothing_new(
+  dossiers: [Dossier],
+  catalog: Set<Id>,
+  target: Target,
+) -> ProofOnly<Bool> {
+  claim result
+
+  plain = Target { ..target, since: none }
+  with_since = rows(dossiers, catalog, target)
+  without = rows(dossiers, catalog, plain)
+
+  spec requirements = dossiers.map(dossier => dossier.requirement)
+  spec levels = requirements.map(each => breakdown.level_of(requirements, each.id))
+  prove every dossier in dossiers {
+    if promises.is_verified(dossier, catalog, target) {
+      promises.is_verified(dossier, catalog, plain)
+    }
+  }
+
+  proof satisfied_in_both(with_since, without, levels)
+
+  proof_only(
+    every i,
+    row in with_since {
+      if row.is_satisfied() { without[i].is_satisfied() }
+    },
+  )
+}
+
 // Returns the tests that support no requirement, in the test server's order.
 pub fn unlinked(dossiers: [Dossier], procedures: [Procedure]) -> List<Procedure> {
   claim every procedure in result { procedures.has(procedure) }
