@@ -248,6 +248,7 @@ fn assess_linked(dossier: Dossier, catalog: Set<Id>, target: Target) -> Assessme
 
     invariant every shown in evidence {
       promises.is_evidence(dossier, shown.pass, target)
+        and catalog.has(shown.pass.procedure)
         and promises.is_right_approval(dossier, shown.pass, shown.approval)
         and promises.is_statement_for_pass(dossier, shown.pass, shown.statement, target)
     }

@@ -561,6 +561,133 @@ pub fn since_satisfies_nothing_new(
   )
 }
 
+// Whether each pass in `these` has one in `those` from the same procedure and instant, which takes
+// credit only if it does. So the two can differ only in which of several tied runs they name.
+spec fn is_matched(these: [Evidence], those: [Evidence], target: Target) -> Bool {
+  every shown in these {
+    any other in those {
+      other.pass.procedure == shown.pass.procedure
+        and other.pass.finished_at == shown.pass.finished_at
+        and (other.pass.hardware == target.hardware) == (shown.pass.hardware == target.hardware)
+    }
+  }
+}
+
+// If only a child could make a row by similarity in `these` and not in `those`, then nothing does.
+proof fn by_similarity_in_both(these: [Row], those: [Row], levels: [Int]) {
+  require these.size == those.size, is_layered(these, levels)
+  require every i, row in these {
+    row.requirement == those[i].requirement
+      and if row.is_by_similarity() and not those[i].is_by_similarity() {
+        has_child_by_similarity(these, row.requirement)
+          and not has_child_by_similarity(those, row.requirement)
+      }
+  }
+
+  claim every i, row in these {
+    if row.is_by_similarity() { those[i].is_by_similarity() }
+  }
+
+  spec marked = these.map(row => row.is_by_similarity())
+  spec credited = those.map(row => row.is_by_similarity())
+  prove every i in 0..these.size {
+    if marked[i] and not credited[i] {
+      any j in 0..these.size {
+        these[i].requirement.children.has(these[j].requirement.id) and marked[j] and not credited[j]
+      }
+    }
+  }
+
+  prove every i in 0..these.size {
+    if marked[i] { credited[i] }
+  } by {
+    holds_on_every_level(marked, credited, levels, levels[i] + 1)
+  }
+}
+
+// With no dry runs, the same requirements are verified, and the same passes may be cited.
+proof fn same_without_dry_runs(
+  dossier: Dossier,
+  these: [Evidence],
+  those: [Evidence],
+  catalog: Set<Id>,
+  target: Target,
+) {
+  require every run in dossier.runs { promises.is_formal(run, target) }
+  require promises.is_all_the_evidence(dossier, these, catalog, target)
+  require promises.is_all_the_evidence(dossier, those, catalog, Target { ..target, since: none })
+  claim promises.is_verified(dossier, catalog, target)
+    == promises.is_verified(dossier, catalog, Target { ..target, since: none })
+  claim is_matched(these, those, target) and is_matched(those, these, target)
+
+  spec plain = Target { ..target, since: none }
+  prove every procedure in dossier.requirement.procedures {
+    promises.is_passing(dossier, procedure, catalog, target)
+      == promises.is_passing(dossier, procedure, catalog, plain)
+  }
+
+  prove every shown in these {
+    promises.is_passing(dossier, shown.pass.procedure, catalog, target)
+  }
+
+  prove every shown in those {
+    promises.is_passing(dossier, shown.pass.procedure, catalog, plain)
+  }
+
+  // Each is the best pass of its procedure, so neither is later or on better hardware.
+  prove every shown in these {
+    every other in those {
+      if other.pass.procedure == shown.pass.procedure {
+        other.pass.finished_at == shown.pass.finished_at
+          and (other.pass.hardware == target.hardware) == (shown.pass.hardware == target.hardware)
+      }
+    }
+  }
+}
+
+// If no run is a dry run, the option changes no row's status or evidence. Nothing calls this
+// either.
+pub fn since_changes_nothing_without_dry_runs(
+  dossiers: [Dossier],
+  catalog: Set<Id>,
+  target: Target,
+) -> ProofOnly<Bool> {
+  require dossiers.all(dossier => {
+    dossier.runs.all(run => run.finished_at >= (target.since else run.finished_at))
+  })
+
+  claim result
+
+  with_since = rows(dossiers, catalog, target)
+  without = rows(dossiers, catalog, Target { ..target, since: none })
+
+  spec requirements = dossiers.map(dossier => dossier.requirement)
+  spec levels = requirements.map(each => breakdown.level_of(requirements, each.id))
+  prove every i, dossier in dossiers {
+    promises.is_verified(dossier, catalog, target)
+        == promises.is_verified(dossier, catalog, Target { ..target, since: none })
+      and is_matched(with_since[i].evidence, without[i].evidence, target)
+      and is_matched(without[i].evidence, with_since[i].evidence, target)
+  } by {
+    same_without_dry_runs(dossier, with_since[i].evidence, without[i].evidence, catalog, target)
+  }
+
+  proof satisfied_in_both(with_since, without, levels)
+  proof satisfied_in_both(without, with_since, levels)
+  proof by_similarity_in_both(with_since, without, levels)
+  proof by_similarity_in_both(without, with_since, levels)
+
+  proof_only(
+    every i,
+    row in with_since {
+      row.is_satisfied() == without[i].is_satisfied()
+        and row.is_by_similarity() == without[i].is_by_similarity()
+        and is_matched(row.evidence, without[i].evidence, target)
+        and is_matched(without[i].evidence, row.evidence, target)
+    },
+  )
+}
+
 // Returns the tests that support no requirement, in the test server's order.
 pub fn unlinked(dossiers: [Dossier], procedures: [Procedure]) -> List<Procedure> {
   claim every procedure in result { procedures.has(procedure) }

@@ -201,6 +201,7 @@ pub spec fn is_all_the_evidence(
 ) -> Bool {
   every shown in evidence {
     is_evidence(dossier, shown.pass, target)
+      and catalog.has(shown.pass.procedure)
       and is_right_approval(dossier, shown.pass, shown.approval)
       and is_statement_for_pass(dossier, shown.pass, shown.statement, target)
   }
