@@ -34,6 +34,13 @@ grep -q "^ENV-2,satisfied by similarity," credited/evidence.csv
 tail -n +2 credited/similarities.csv | tr -d '\r' > lines
 echo "ENV-2,TP-21,T-104,CFG-A,SIM-7,Tomas Berg,BCU-4,CFG-B" | diff - lines
 
+code=0
+python3 "$demo/servers.py" "$demo/brake-unit.json" "$PORT" \
+  "$PROGRAM" BCU-4 --hardware CFG-B --since 2024-10-02T00:00:00Z --out formal > summary || code=$?
+test "$code" = 1
+echo "Edition BCU-4 on CFG-B since 2024-10-02T00:00:00Z: 1 of 8 satisfied, 10 gaps, 1 unlinked test." | diff - summary
+grep -q "^BRK-1,missing,TP-10 has no pass on record for this requirement since 2024-10-02T00:00:00Z," formal/gaps.csv
+
 # The servers have stopped now.
 code=0
 REQUIREMENTS_URL=$URL TESTS_URL=$URL "$PROGRAM" BCU-4 --hardware CFG-B --out second 2> errors || code=$?
