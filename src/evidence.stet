@@ -193,7 +193,7 @@ fn standing(dossier: Dossier, procedure: Id, target: Target) -> Standing {
   }
 }
 
-// Explains an unproven procedure by the pass that came nearest to counting, and then the latest.
+// Explains an unproven procedure by the formal pass that came nearest to counting, then the latest.
 fn nearest_miss(dossier: Dossier, procedure: Id, target: Target) -> Gap {
   rejected = dossier.runs.filter_map(run => {
     if run.procedure != procedure or run.outcome is not :passed { return none }
@@ -262,11 +262,15 @@ fn assess_linked(dossier: Dossier, catalog: Set<Id>, target: Target) -> Assessme
 
     match standing(dossier, procedure, target) {
       :passed(pass) => evidence.push(evidence_from(dossier, pass, target))
-      // With no formal pass to hold back, a dry run's failure can be left out.
+      // With no retest there's no formal pass to hold back, so a dry run's failure is left out.
       :failed(failure, none) if coverage.is_dry_run(failure, target) => {
         gaps.push(nearest_miss(dossier, procedure, target))
       }
-      :failed(failure, retest) => gaps.push(gap_from(dossier, failure, retest, target))
+      :failed(failure, retest) => {
+        gap = gap_from(dossier, failure, retest, target)
+        prove promises.is_true_gap(dossier, gap, catalog, target)  // This steadies a slow proof.
+        gaps.push(gap)
+      }
       :unproven => gaps.push(nearest_miss(dossier, procedure, target))
     }
   }

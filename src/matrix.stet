@@ -515,13 +515,6 @@ proof fn satisfied_in_both(these: [Row], those: [Row], levels: [Int]) {
 
   spec marked = these.map(row => row.is_satisfied())
   spec satisfied = those.map(row => row.is_satisfied())
-  prove every i in 0..these.size {
-    if marked[i] and not satisfied[i] {
-      any j in 0..these.size {
-        these[i].requirement.children.has(those[j].requirement.id) and not satisfied[j]
-      }
-    }
-  }
 
   prove every i in 0..these.size {
     if marked[i] { satisfied[i] }
@@ -590,13 +583,6 @@ proof fn by_similarity_in_both(these: [Row], those: [Row], levels: [Int]) {
 
   spec marked = these.map(row => row.is_by_similarity())
   spec credited = those.map(row => row.is_by_similarity())
-  prove every i in 0..these.size {
-    if marked[i] and not credited[i] {
-      any j in 0..these.size {
-        these[i].requirement.children.has(these[j].requirement.id) and marked[j] and not credited[j]
-      }
-    }
-  }
 
   prove every i in 0..these.size {
     if marked[i] { credited[i] }
