@@ -33,7 +33,7 @@ FOLDER has to be new, so an earlier report is never replaced. It appears whole o
 
 ## When a requirement is satisfied
 - It has at least one child or linked procedure, and all of its children are satisfied.
-- Each linked procedure is on the test server and has a pass that counts. That's one on the chosen hardware or on credited hardware, against the edition's wording or an approved older one, and not a dry run.
+- Each linked procedure is on the test server and has a pass that counts. That's one on the chosen hardware or on credited hardware, against the edition's wording or an approved older one, and neither a dry run nor dated after the report.
 - Each applicable failure has been cleared. That takes a later such pass of the same procedure, though it may be a dry run, against wording that's at least as new as the failure's. It has to be on the chosen hardware, or on credited hardware that looks like the failure's.
 
 A failure also applies if its hardware looks like the chosen one. Two names look alike if they're equal once the case of A to Z is ignored, and spaces, underscores, hyphens and dashes (U+002D, U+2010 to U+2015, and U+2212) are left out. So a failure on `cfg-b` or `CFG B` is a failure on `CFG-B`. A pass needs the exact name: one on `cfg-b` is `wrong hardware`, and clears nothing.
@@ -69,28 +69,43 @@ All calls are GETs that return JSON. A list comes in pages, as `{"total": 120, "
 A revision is a whole number that rises with each rewording. An outcome is `passed`, `failed` or `voided`, and a time is in RFC 3339. A run's `revision` and `hardware` may be null or absent, and every other field is required. An id can't be blank, be padded or have an invisible character. Other fields are ignored. A call gets 30 seconds and up to four tries, and eight are made at a time.
 
 ## What's proved and what's tested
-These are proved of the report's rows, for any requirements, approvals, statements and runs that it's given. Which names of hardware look alike is only tested.
+The proofs cover how requirements are judged, for any records. These jobs are only tested, and the rules below all depend on them:
+- Reading the arguments, including TIME, calling the right addresses, reading the JSON, and handing each requirement the runs that were read for it.
+- Deciding which names of hardware look alike.
+- Writing out the citations, the gaps, the unlinked tests and the summary, and saving the tables as CSV and HTML. So which runs may be cited is proved, but that the files show those runs is only tested.
+
+Proved of the statuses:
 - Each requirement has exactly one row.
-- A requirement is satisfied only if it meets all three conditions above. If it meets them, it's satisfied unless it was found to be on a circle.
-- Every way down from a satisfied requirement ends at one that has a formal pass on this hardware or under a statement of its own, so nothing on a circle is ever satisfied. That the gap for a circle goes to all of its members, and to no others, is only tested.
-- A requirement that failed against this wording or an unrecorded one, on this hardware or a name that looks like it, is never satisfied without a later pass against this wording on the exact name.
-- A satisfied requirement that cites a pass on other hardware has no failure on that hardware, against this wording, without a later pass on that hardware or this one.
-- A row is `satisfied by similarity` exactly when it's satisfied, and it cites a pass on other hardware or a child has that status. A row that's just `satisfied` is also satisfied without the option, given the same records and time.
-- A dry run is never cited as evidence, and no gap names a dry run's pass. A gap names a dry run's failure only in the cases given above. A row that's satisfied with `--since` is also satisfied without it.
-- If no run finished before TIME, each row has the same status as without `--since`, and cites passes of the same procedures that finished at the same instants. That it picks the same one of several tied passes is only tested.
-- A row cites a pass for each linked procedure that's passing. It cites only linked passes that count, that no applicable failure has overridden, and whose procedure has no open failure. It cites the latest on the chosen hardware unless that's overridden, and otherwise the latest of all.
+- A requirement is satisfied only if it meets the three conditions under "When a requirement is satisfied". If it meets them, it's satisfied unless its breakdown was found to go in a circle.
+- Every way down from a satisfied requirement ends at one that has a formal pass on the chosen hardware or under a statement of its own. So nothing on a circle is ever satisfied.
+- A requirement that failed on the chosen hardware, or a name that looks like it, against the edition's wording or an unrecorded one, is never satisfied without a later pass on the exact name against the edition's wording. If the failure was a dry run, that pass may be one too.
+- If a satisfied requirement cites a pass on credited hardware, each of its failures there against the edition's wording was followed by a pass, there or on the chosen hardware.
+- A row is `satisfied by similarity` exactly when it's satisfied, and it cites a pass on credited hardware or a child has that status. A row that's just `satisfied` is also satisfied without `--similarity`, given the same records and time.
+- A row that's satisfied with `--since` is also satisfied without it.
+- If no run finished before TIME, `--since` changes no status, and each row cites passes of the same procedures that finished at the same instants. That it picks the same one of several tied passes is only tested.
+
+Proved of the evidence:
+- A dry run is never cited as evidence.
+- A row cites a pass for just those linked procedures that are on the test server, have a pass that counts, and have no failure left to clear.
+- A cited pass counts, and is later than each applicable failure of its procedure. It's the latest such pass on the chosen hardware, or if there's none, the latest on credited hardware.
 - A pass against older wording is cited with an approval from that very wording to the edition's. A pass against the edition's wording is cited with none.
-- A pass on other hardware is cited with the first statement that credits its exact name for that requirement. A pass on the chosen hardware is cited with none.
-- The records bear out each gap, apart from a circle. For instance, a pass that's rejected for its hardware was on hardware that's neither chosen nor credited, or recorded none, and a failure that's cited applies and is the latest of its procedure that hasn't been cleared. It's named with the first statement that made it apply, if one did. If any later pass counts, the latest is named too, as on other hardware if its hardware can't clear the failure, and otherwise as against older wording, which it was. That every reason is listed, that a gap cites the nearest miss, and the words for each kind of gap are only tested.
+- A pass on credited hardware is cited with the first statement that credits its exact name for that requirement. A pass on the chosen hardware is cited with none.
+
+Proved of the gaps and the unlinked tests:
+- A requirement that isn't satisfied has at least one gap. That its other reasons are listed too, even a failure, is only tested.
+- The records bear out each gap, apart from a circle. For instance, a `wrong hardware` gap names a pass whose hardware is unrecorded, or neither chosen nor credited. Which rejected pass is named is only tested. So is that a circle's gap goes to all of its members, and to no others.
+- A `failed` gap names its procedure's latest applicable failure that hasn't been cleared, and the first statement that made it apply, if one did. If any later pass counts, it names the latest, with a true reason why that didn't clear the failure.
+- No gap names a dry run's pass. A gap names a dry run's failure only in the cases under "Leaving out dry runs".
 - The unlinked tests are exactly the procedures that no requirement links.
 
-These are proved of the way in and the way out:
-- Each list that's used has every page of one reading, in its place, and nothing else. No report is made once a call has failed for good. Asking for the right address, and reading the JSON, are only tested.
-- The report is made from all of the requirements and procedures that were read, and each requirement gets all of its approvals. With `--similarity` it gets just the statements that list it, in the server's order, and without it none are asked for. Carrying the runs from the eight parallel calls to their requirements is only tested.
-- Runs are judged for the hardware that was asked for, with credit only if that was asked for, from the TIME that was given, at the clock's time once they've all been read. The clock itself is trusted, and reading TIME is only tested.
-- The evidence table has each row's id and status, and the table of gaps has one line for each gap. The table of credit has a line for each pass that's cited with a statement, and none for any other. That it has no line twice, its order, that it's saved just when the option is given, the tables' other words, the summary, and writing the tables as CSV and HTML are only tested.
+Proved of reading and saving:
+- Each list that's used has all the pages of one reading, in order, and nothing else. No report is made once a call has failed for good.
+- The report is made from all of the requirements and procedures that were read, and each requirement gets all of its approvals. With `--similarity` it gets just the statements that list it, in the server's order, and without it none are asked for.
+- Runs are judged with the `--hardware`, `--similarity` and `--since` that were read. The report's time is taken once all runs have been read, and the clock is trusted.
+- The evidence table has each row's id and status, and the table of gaps has one line for each gap.
+- The table of credit has a line for each pass that's cited with a statement, and none for any other. Its order, that it has no line twice, and that it's saved just with `--similarity` are only tested.
 - Once a report is saved and its summary printed, the exit code is 0 if it has no gaps, and 1 if it has. If reading or saving fails, it's neither. Which of 2, 3 and 4 it is, and that the folder is whole or absent, are only tested.
 
-These are checked on every run, which stops if one is false: the edition is frozen, each list has as many items as each of its pages counts, no id is blank or has an invisible character, no id is in a list twice, a list of several pages is the same when it's read again, and each run is about the requirement that was asked for. That this catches a list that's edited between two pages, and that no page is asked for after one that repeats an id, are only tested. A server is trusted to count all of its records, and is read for as long as it sends new ids within its total.
+The command checks these every time, and stops if one is false: the edition is frozen, each list has as many items as each of its pages counts, no id is blank or has an invisible character, no id is in a list twice, a list of several pages is the same when it's read again, and each run is about the requirement that was asked for. That this catches a list that's edited between two pages, and that no page is asked for after one that repeats an id, are only tested. A server is trusted to count all of its records, and is read for as long as it sends new ids within its total.
 
 The tests compare the saved statuses, gaps and citations with a slow model, both directly and through fake servers. They run the command through server failures, kills and power cuts, and run the built program on 30,000 requirements, a third of them in one chain and a third in one circle. With `--similarity` they run it on 20,000 requirements and 1,020 statements, 20 of which list nearly all of them. With `--since` they run it on 10,000 requirements and 40,000 dry runs. Which of report.html's columns wrap is tested by reading its style sheet, and not in a browser.
