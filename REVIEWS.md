@@ -41,3 +41,44 @@ The rest:
 - One bad record stops the whole report, even a voided dry run on other hardware whose name has a no-break space. So does `"hardware": ""`.
 - A 429 with no Retry-After uses up the four tries in 0.6 seconds. And if the first try of every call gets a 503, calls stop being tried again after 20 seconds, so an edition of 5,000 requirements exits with 3.
 - The CSV files change wording to keep spreadsheets safe: `5,-3` becomes `5,'-3`.
+
+## 2027-01-07, second review, of 9baf8fc
+Two small bugs, both with rare input. The code is the same as in the review above, so its two bugs are still open, and they matter more.
+
+Tried on the built program, where that review didn't look:
+- 2,000 random editions, half of them with lists of several pages, against a model of every cell in the four tables, written for this review. So it checked the citations, the words of each gap and which of several tied runs is named, but not the order of the gaps. All agreed, and report.html had the same cells as the CSV files.
+- https, with a good certificate, an untrusted one and one for another host. Each token went to its own server's paths, and not to a redirect's target or a proxy. No message showed one.
+- Addresses with a path or a query, 14 statuses, HTTP/1.0, chunks, connections that are dropped or stall, and fields of the wrong type.
+- Repeated and empty options, and 36 spellings of FOLDER. Four commands saving to one FOLDER, a write that fails, and four kinds of signal during the save. No report was partial or replaced.
+- 200 statements that each list 5,000 requirements, with 500,000 runs. Also 577,000 links to children, 300,000 procedures, pages of one item, and wording of up to 8 MB. None took over 5 s.
+
+The files still haven't been seen in a browser or a spreadsheet, since neither was at hand.
+
+### Bugs
+1. **One blank character, U+2800, is accepted, so it can hide a failure or sign an approval.** It's the empty Braille cell, which shows as a space.
+   - Input: `ED --hardware CFG-B --out report`, where R links P. P passed on `CFG-B` in April, and failed in May with `"hardware": "CFG-B\u2800"`. Or R is at revision 2, P passed against revision 1, and the approval has `"approved_by": "\u2800"`.
+   - Right answer: exit code 3 and no report, as with a zero-width space in either place. NOTES.md refuses an id with a character that can't be seen, and a name with none that can.
+   - What it did: `1 of 1 satisfied` and exit code 0, both times. The failure is in none of the files, and the approval reads `approved by   in AP1`.
+2. **A date or a time with AM or PM isn't marked in the CSV files.**
+   - Input: an edition named `12/1/2026 10:00 AM`, `1-Dec-2026 10:00 AM` or `Dec 1, 2026 10:00 AM`. Or a requirement with the id `9:30 AM`, `1 PM` or `€5`.
+   - Right answer: the cell begins with a `'`, as it does for `12/1/2026 10:00`, `12:30` and `$5`. NOTES.md promises that for a cell that a spreadsheet could take for a number or a date.
+   - What it did: wrote each with no mark. That a spreadsheet then converts them is expected, and wasn't seen.
+
+### For the owner to decide
+Each of these was seen, and follows from what README.md or NOTES.md says.
+
+These sign a requirement off, with exit code 0 and no warning:
+- **A placeholder is taken for a real time.** A failure dated `0001-01-01T00:00:00Z` or `1970-01-01T00:00:00Z`, as some servers write an unknown time, is cleared by a pass of any real date. A pass dated in the year 1 is cited.
+- **A failure's hardware can look just like the chosen one, and still be set aside:** `CFG-B` with a Cyrillic В, or `Gerät-B` with its accent as a separate character. So is a failure on `CFG-A, CFG-B`.
+- **Any approval that's listed counts,** even with `"status": "withdrawn"` and `"approved_by": "TBD"`. Nothing tells the writer of an adapter to leave out drafts and withdrawn ones.
+- **The edition is only checked at the start.** It was unfrozen and lost a requirement before its list was read, and the report covered what was left. An approval that's removed while the runs are being read still counts.
+
+These stop the report with exit code 3, and no setting helps:
+- **A healthy server that can't take eight calls at once.** One that serves four connections and queues the rest, at 0.1 s a call, stalls the command for 30 s with 40 requirements, and stops it after two minutes with 6,000. So does one that works on one call at a time for 5 s, with 24 requirements. Should the number of calls be a setting?
+- **One second of 502s,** as when a server restarts. The four tries are over in half a second.
+
+The rest:
+- A procedure that has runs, but is neither linked nor in the server's list of procedures, isn't among the unlinked tests.
+- If `--since` or `--hardware` is given twice, the last one wins with no warning.
+- If the folder that's to hold FOLDER doesn't exist, that's only found after all of the calls. The message, `no such file or folder`, doesn't say which.
+- A timeout's message says `10 s by default`, though the limit is 30 s. Others name settings that only a programmer can change, such as `Request.max_redirects`.
