@@ -64,7 +64,7 @@ test "the page has all three tables, flags what isn't satisfied, and escapes the
     Dossier { requirement: untested, approvals: [], runs: [] },
   ]).file("report.html")
 
-  expect html.contains("1 of 2 satisfied") and html.contains("Made at 1970-04-11T00:00:00Z.")
+  expect html.contains("1 of 2 satisfied") and html.contains("Made at 1971-04-11T00:00:00Z.")
   expect html.contains("<tr><td>R1</td><td>satisfied</td>")
   expect html.contains("<tr class='flagged'><td>R2</td><td>not satisfied</td>")
   expect html.contains("<tr><td>R2</td><td>missing</td>")

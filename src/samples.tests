@@ -1,7 +1,8 @@
 // Records for the tests. Unless a test says otherwise, they're about revision 3 on hardware CFG-B.
 import ./records { Approval, Dossier, Id, Outcome, Requirement, Revision, Run, Similarity, Target }
 
-pub fn day(number: u16) -> Moment { Moment.epoch() + 24h * Int(number) }
+// Day 0 is the first of January 1971.
+pub fn day(number: u16) -> Moment { Moment.epoch() + 24h * (365 + Int(number)) }
 
 pub fn target() -> Target { Target { hardware: "CFG-B", now: day(100) } }
 

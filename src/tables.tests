@@ -7,8 +7,8 @@ test "a row cites each run, and the approval that it needed" {
   ]
   row = Row { requirement: requirement("R1", ["a", "b", "a"]), evidence: shown, gaps: [] }
   citations = """
-    run passed-1 of P1 passed at 1970-01-02T00:00:00Z against revision 3 on CFG-B
-    run passed-2 of P2 passed at 1970-01-03T00:00:00Z against revision 2 on CFG-B, approved by Ines Roy in AP-1
+    run passed-1 of P1 passed at 1971-01-02T00:00:00Z against revision 3 on CFG-B
+    run passed-2 of P2 passed at 1971-01-03T00:00:00Z against revision 2 on CFG-B, approved by Ines Roy in AP-1
     """
   expect evidence_table([row]).rows
     == [["R1", "satisfied", "3", "R1 shall hold.", "a\nb", citations]]
@@ -36,14 +36,14 @@ test "each gap has a line of its own" {
   expect gaps_table([row], target()).rows.map(cells => cells.join(" | ")).join("\n") == """
     R1 | missing | it links no procedure and has no children
     R1 | missing | P1 has no pass on record for this requirement
-    R1 | outdated | run passed-1 of P1 passed at 1970-01-02T00:00:00Z against revision 2 on CFG-B, but no approval carries that wording over to this edition
-    R1 | wrong hardware | run passed-1 of P1 passed at 1970-01-02T00:00:00Z against revision 3 on CFG-A, but that isn't the hardware being certified
-    R1 | wrong hardware | run passed-1 of P1 passed at 1970-01-02T00:00:00Z against revision 3 on unrecorded hardware, but a pass has to record its hardware
-    R1 | wrong wording | run passed-1 of P1 passed at 1970-01-02T00:00:00Z against revision 4 on CFG-B, but that wording is newer than this edition's
-    R1 | wrong wording | run passed-1 of P1 passed at 1970-01-02T00:00:00Z against unrecorded wording on CFG-B, but a pass has to record its wording
-    R1 | misdated | run passed-101 of P1 passed at 1970-04-12T00:00:00Z against revision 3 on CFG-B, but that's later than this report
-    R1 | failed | run failed-1 of P1 failed at 1970-01-02T00:00:00Z against unrecorded wording on unrecorded hardware, and no later pass of P1 counts
-    R1 | failed | run failed-1 of P1 failed at 1970-01-02T00:00:00Z against revision 3 on CFG-B, and run passed-2 of P1 passed at 1970-01-03T00:00:00Z against revision 2 on CFG-B, but that's older wording
+    R1 | outdated | run passed-1 of P1 passed at 1971-01-02T00:00:00Z against revision 2 on CFG-B, but no approval carries that wording over to this edition
+    R1 | wrong hardware | run passed-1 of P1 passed at 1971-01-02T00:00:00Z against revision 3 on CFG-A, but that isn't the hardware being certified
+    R1 | wrong hardware | run passed-1 of P1 passed at 1971-01-02T00:00:00Z against revision 3 on unrecorded hardware, but a pass has to record its hardware
+    R1 | wrong wording | run passed-1 of P1 passed at 1971-01-02T00:00:00Z against revision 4 on CFG-B, but that wording is newer than this edition's
+    R1 | wrong wording | run passed-1 of P1 passed at 1971-01-02T00:00:00Z against unrecorded wording on CFG-B, but a pass has to record its wording
+    R1 | misdated | run passed-101 of P1 passed at 1971-04-12T00:00:00Z against revision 3 on CFG-B, but that's later than this report
+    R1 | failed | run failed-1 of P1 failed at 1971-01-02T00:00:00Z against unrecorded wording on unrecorded hardware, and no later pass of P1 counts
+    R1 | failed | run failed-1 of P1 failed at 1971-01-02T00:00:00Z against revision 3 on CFG-B, and run passed-2 of P1 passed at 1971-01-03T00:00:00Z against revision 2 on CFG-B, but that's older wording
     R1 | broken link | P9 isn't on the test server
     R1 | broken link | its child R9 isn't in this edition
     R1 | broken link | its breakdown leads back to itself
