@@ -890,3 +890,55 @@ test "an unlinked procedure's dry failure stands until it's cleared, even in a d
     expect saved_rows("gaps") == [["R", "failed", detail, "ED-7", "CFG-B"]]
   })
 }
+
+// ## The same edition, with placeholder dates
+
+fn moment(text: Str) -> Moment { time.parse(text) else panic("{text} isn't a time") }
+
+fn expect_no_folder() {
+  expect not main_host().edit_disk(disk => disk.is_folder("report"))
+}
+
+// P has passed in April, in run T4. This is its other run.
+fn serve_with(other: Run) { serve_one(1, [run_in(4, :passed), other]) }
+
+test "a pass or failure dated before 1971 stops the report, on any hardware and with any options" {
+  finished_at = moment(
+    each(
+      "1970-01-01T00:00:00Z",
+      "0001-01-01T00:00:00Z",
+      "1970-12-31T23:59:59Z",
+      "1971-01-01T01:00:00+02:00",
+    )
+  )
+  (run, arguments) = each(
+    (run_in(2, :failed), command),
+    (run_in(2, :passed), command),
+    (run_in(2, :failed, hardware: "CFG-A"), command),
+    (run_in(2, :failed), with_credit),
+    (run_in(2, :failed), since_march),
+  )
+  serve_with(Run { ..run, finished_at })
+  with_servers(() => {
+    expect_refusal(arguments, 3, "can't read the runs of R: run T2 is dated before 1971")
+    expect_no_folder()
+  })
+}
+
+test "a voided run may have a placeholder date, and the first instant of 1971 isn't one" {
+  serve_with(
+    each(
+      Run { ..run_in(2, :voided), finished_at: moment("1970-01-01T00:00:00Z") },
+      Run { ..run_in(2, :voided), finished_at: moment("0001-01-01T00:00:00Z") },
+      Run { ..run_in(2, :failed), finished_at: moment("1971-01-01T00:00:00Z") },
+    )
+  )
+  expect_satisfied(told(4, :passed, "CFG-B"))
+}
+
+test "--since may be before 1971" {
+  serve_one(1, [run_in(4, :passed)])
+  with_servers(() => {
+    expect run_command("{command} --since 1970-01-01T00:00:00Z").exit_code == 0
+  })
+}
