@@ -75,7 +75,17 @@ pub data Run is Json {
   finished_at: Moment,
 }
 
-// A requirement, and all that's on record about it.
+const start_of_1971 = Moment.epoch() + 24h * 365
+
+// Some servers give an unknown time as 1970 or the year 1, which any real run would seem to follow.
+// A voided run's time is never used.
+pub fn Run.has_placeholder_date(self) -> Bool {
+  claim result == (@outcome is :passed | :failed and @finished_at.seconds() < 31_536_000)
+
+  @outcome is not :voided and @finished_at < start_of_1971
+}
+
+// A requirement, and all that's on record about it. A run can only reach a report through this.
 pub data Dossier {
   requirement: Requirement,
   approvals: List<Approval>,
@@ -83,7 +93,8 @@ pub data Dossier {
   runs: List<Run>,
 }
   where approvals.all(approval => approval.requirement == requirement.id),
-    runs.all(run => run.requirement == requirement.id)
+    runs.all(run => run.requirement == requirement.id),
+    runs.all(run => not run.has_placeholder_date())
 
 fn statements_by_requirement(statements: [Statement]) -> Map<Id, List<Statement>> {
   claim every id: Id {

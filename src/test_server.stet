@@ -30,6 +30,7 @@ pub fn TestServer.procedures(self) -> List<Procedure> {
 // Asking by requirement, and not by procedure, also finds the failures of unlinked procedures.
 pub fn TestServer.runs(self, requirement: Id) -> List<Run> {
   claim if succeeds { result.all(run => run.requirement == requirement) }
+  claim if succeeds { result.all(run => not run.has_placeholder_date()) }
   claim if succeeds { service.get never failed }
   claim if succeeds {
     any service.whole_list<Run> returned list { identical(result, list) }
