@@ -16,6 +16,7 @@
 10. A row that says just `satisfied` would also be satisfied without `--similarity`.
 11. A dry run is never cited as evidence, on my hardware or on any other.
 12. If no run finished before `--since`, each requirement has the same status and evidence as without the option.
+13. A pass or failure dated before 1971 never goes into a report.
 
 ## Other rules
 - With `--since TIME`, a run that finished before TIME is a dry run, on any hardware. One that finished at TIME is formal. Times are compared to the microsecond, and finer digits are dropped.

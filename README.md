@@ -68,6 +68,8 @@ All calls are GETs that return JSON. A list comes in pages, as `{"total": 120, "
 
 A revision is a whole number that rises with each rewording. An outcome is `passed`, `failed` or `voided`, and a time is in RFC 3339. A run's `revision` and `hardware` may be null or absent, and every other field is required. An id can't be blank, be padded or have an invisible character. Other fields are ignored. A call gets 30 seconds and up to four tries, and eight are made at a time.
 
+A pass or failure dated before `1971-01-01T00:00:00Z` is invalid, on any hardware and with any options, since some servers give an unknown time as 1970 or the year 1. The command stops with exit code 3, and names the run and its requirement. A voided run may have such a date, and so may `--since`. **No later placeholder is noticed.** A failure dated `2000-01-01T00:00:00Z` is taken to have finished then, so a later pass clears it.
+
 ## What's proved and what's tested
 The proofs cover how requirements are judged, for any records. These jobs are only tested, and the rules below all depend on them:
 - Reading the arguments, including TIME, calling the right addresses, reading the JSON, and handing each requirement the runs that were read for it.
@@ -106,6 +108,6 @@ Proved of reading and saving:
 - The table of credit has a line for each pass that's cited with a statement, and none for any other. Its order, that it has no line twice, and that it's saved just with `--similarity` are only tested.
 - Once a report is saved and its summary printed, the exit code is 0 if it has no gaps, and 1 if it has. If reading or saving fails, it's neither. Which of 2, 3 and 4 it is, and that the folder is whole or absent, are only tested.
 
-The command checks these every time, and stops if one is false: the edition is frozen, each list has as many items as each of its pages counts, no id is blank or has an invisible character, no id is in a list twice, a list of several pages is the same when it's read again, and each run is about the requirement that was asked for. That this catches a list that's edited between two pages, and that no page is asked for after one that repeats an id, are only tested. A server is trusted to count all of its records, and is read for as long as it sends new ids within its total.
+The command checks these every time, and stops if one is false: the edition is frozen, each list has as many items as each of its pages counts, no id is blank or has an invisible character, no id is in a list twice, a list of several pages is the same when it's read again, each run is about the requirement that was asked for, and no pass or failure is dated before 1971. That this catches a list that's edited between two pages, and that no page is asked for after one that repeats an id, are only tested. A server is trusted to count all of its records, and is read for as long as it sends new ids within its total.
 
 The tests compare the saved statuses, gaps and citations with a slow model, both directly and through fake servers. They run the command through server failures, kills and power cuts, and run the built program on 30,000 requirements, a third of them in one chain and a third in one circle. With `--similarity` they run it on 20,000 requirements and 1,020 statements, 20 of which list nearly all of them. With `--since` they run it on 10,000 requirements and 40,000 dry runs. Which of report.html's columns wrap is tested by reading its style sheet, and not in a browser.

@@ -47,5 +47,9 @@ pub fn TestServer.runs(self, requirement: Id) -> List<Run> {
     fail error.other("the server sent run {stray.id}, which is about {stray.requirement}")
   }
 
+  if runs.first_where(run => run.has_placeholder_date()) is some(undated) {
+    fail error.other("run {undated.id} is dated before 1971, which is taken for a placeholder")
+  }
+
   runs
 }
