@@ -1,8 +1,16 @@
-// Both servers as they behave on a good day. They keep the edition ED-7, and send short pages.
+// Both servers as they behave on a good day, or a busy one. They keep the edition ED-7, and send
+// short pages.
 import json { Json }
 import server/scenarios { FakeResponse, PeerRequest, Peers }
 import ./records { Approval, Procedure, Requirement, Run, Similarity }
 import ./service { Page }
+
+// A server answers the first `calls` in each `window` of the clock, and refuses the others.
+pub data RateLimit { calls: Int, window: Duration, status: Int = 429, retry_after: Int = 1 }
+
+pub fn refusal(seconds: Int, status: Int = 429) -> FakeResponse {
+  FakeResponse { status, headers: [("retry-after", "{seconds}")] }
+}
 
 pub shared type FakeServers {
   pub is_frozen: Bool = true,
@@ -13,6 +21,24 @@ pub shared type FakeServers {
   pub runs: List<Run> = [],
   pub later_runs: List<Run>? = none,  // what `runs` becomes once a page of them has been sent
   pub endless_list: Text? = none,     // a list that ignores the offset, and counts a billion items
+
+  // What's sent in place of the first answers, by the name of a list or the id of a requirement.
+  pub first_replies: Map<Text, List<FakeResponse>> = Map(),
+  pub rate_limits: Map<Text, RateLimit> = Map(),  // by the name of a server
+  pub calls_in_window: Map<(Text, Moment), Int> = Map(),
+}
+
+// Returns what's sent in place of an answer, if anything is.
+fn FakeServers.excuse(edit self, request: PeerRequest) -> FakeResponse? {
+  subject = request.query.get("requirement") else request.route[request.route.size - 1]
+  if edit @first_replies.get(subject) is some(replies) and not replies.is_empty() {
+    return replies.remove(0)
+  }
+
+  limit = try @rate_limits.get(request.peer)
+  edit calls = @calls_in_window.get_or_insert((request.peer, request.at.round_down(limit.window)), 0)
+  calls += 1
+  if calls > limit.calls { refusal(limit.retry_after, limit.status) } else { none }
 }
 
 fn FakeServers.page_of<T: Json + Copy + Owned>(
@@ -36,6 +62,7 @@ pub FakeServers is Peers {
     // Nothing is ever written, and a server never sees the other one's token.
     expect request.route[0] == "GET"
     if request.header("authorization") is some(sent) { expect sent == "Bearer for-{request.peer}" }
+    if @excuse(request) is some(response) { return response }
 
     match [request.peer] + request.route[1..] {
       ["requirements", "editions", "ED-7"] => FakeResponse { body: "\{\"frozen\":{@is_frozen}\}" }

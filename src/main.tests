@@ -2,11 +2,11 @@
 import csv
 import json
 import server/scenarios {
-  Behavior, CommandResult, Peers, checkpoint, main_host, peer_address, read_file, run_command,
-  set_peer, set_peer_behavior, write_file,
+  Behavior, CommandResult, FakeResponse, Peers, checkpoint, main_host, peer_address, read_file,
+  run_command, set_peer, set_peer_behavior, write_file,
 }
 import time
-import ./fake_servers { FakeServers }
+import ./fake_servers { FakeServers, RateLimit, refusal }
 import ./model { Name, World }
 import ./records { Approval, Outcome, Procedure, Requirement, Revision, Run, Similarity }
 import ./samples { approval, requirement }
@@ -940,5 +940,108 @@ test "--since may be before 1971" {
   serve_one(1, [run_in(4, :passed)])
   with_servers(() => {
     expect run_command("{command} --since 1970-01-01T00:00:00Z").exit_code == 0
+  })
+}
+
+// ## Busy servers
+
+// R0, R1 and so on are like R, and each has a pass of its own.
+fn serve_many(count: Size) {
+  serve_one(1, List.filled_by(count, i => Run { ..run_in(4, :passed), requirement: "R{i}" }))
+  Peers.requirements =
+    List.filled_by(count, i => Requirement { ..Peers.requirements[0], id: "R{i}" })
+}
+
+data Timed { ended: CommandResult, took: Duration }
+
+fn run_timed() -> Timed {
+  started_at = Clock.now()
+  Timed { ended: run_command(command), took: Clock.now() - started_at }
+}
+
+// Runs the command on the edition of `serve_many`, which should be satisfied.
+fn run_to_report() -> Timed {
+  timed = run_timed()
+  count = Peers.requirements.size.with_commas()
+  expect timed.ended.stdout
+    == "Edition ED-7 on CFG-B: {count} of {count} satisfied, 0 gaps, 0 unlinked tests.\n"
+  expect timed.ended.exit_code == 0
+  timed
+}
+
+// Returns how long the command took to stop with this message.
+fn time_to_give_up(message: Str) -> Duration {
+  Timed { ended, took } = run_timed()
+  expect (ended.stderr.lines().last() else "").contains(message)
+  expect ended.exit_code == 3 and ended.stdout.is_empty()
+  expect_no_folder()
+  took
+}
+
+test "a limit of two calls a second only slows the report" {
+  serve_many(20)
+  Peers.rate_limits["tests"] = RateLimit { calls: 2, window: 1s, status: each(429, 503) }
+  with_servers(() => {
+    timed = run_to_report()
+    expect timed.took < 12s and timed.ended.stderr.is_empty()
+  })
+}
+
+test "a limit may slow the report by over 15 minutes" {
+  set_time_limit(120s)
+  serve_many(2000)
+  Peers.rate_limits["tests"] = RateLimit { calls: 2, window: 1s }
+  with_servers(() => { expect run_to_report().took > 15m })
+}
+
+test "a Retry-After is waited out, for at least a second, and told if it's over ten" {
+  (seconds, least) = each((0, 1s), (10, 10s), (11, 11s), (180, 180s), (900, 900s))
+  serve_many(1)
+  Peers.first_replies[each("R0", "approvals")] = [refusal(seconds, each(429, 503))]
+  with_servers(() => {
+    Timed { ended, took } = run_to_report()
+    expect least <= took < least + 1s
+    expect if seconds > 10 {
+      ended.stderr.contains(" {seconds} seconds")
+    } else {
+      ended.stderr == ""
+    }
+  })
+}
+
+test "ten refusals in a row use up no tries, and each server has its own 15 minutes" {
+  serve_many(1)
+  Peers.first_replies["approvals"] = List.filled(10, refusal(60))
+  Peers.first_replies["R0"] = List.filled(10, refusal(60))
+  with_servers(() => { expect 20m <= run_to_report().took < 21m })
+}
+
+test "a wait of over 15 minutes stops the command at once" {
+  seconds = each(901, 100_000)
+  serve_many(each(1, 20))
+  Peers.first_replies[each("R0", "ED-7", "procedures")] = [refusal(seconds)]
+  with_servers(() => { expect time_to_give_up(" {seconds} seconds") < 1s })
+}
+
+test "a server that does nothing but refuse is given about 15 minutes" {
+  serve_many(each(1, 20))
+  with_servers(() => {
+    headers: List<(Text, Text)> = [("retry-after", "60")]
+    set_peer_behavior("tests", Behavior { path: "/runs", response: :status(429), headers })
+    expect 14m <= time_to_give_up(" 60 seconds") <= 15m + 1s
+  })
+}
+
+test "any other failed call gets four tries" {
+  reply = each(
+    FakeResponse { status: 429 },
+    FakeResponse { status: 503, headers: [("retry-after", "soon")] },
+    refusal(1, 500),
+  )
+  serve_many(1)
+  Peers.first_replies["R0"] = List.filled(5, reply)
+  with_servers(() => {
+    expect time_to_give_up("{reply.status}") < 5s
+    expect Peers.first_replies["R0"].size == 1
   })
 }
