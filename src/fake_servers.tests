@@ -26,6 +26,8 @@ pub shared type FakeServers {
   pub first_replies: Map<Text, List<FakeResponse>> = Map(),
   pub rate_limits: Map<Text, RateLimit> = Map(),  // by the name of a server
   pub calls_in_window: Map<(Text, Moment), Int> = Map(),
+  pub refused_until: Map<Text, Moment> = Map(),  // by the call
+  pub runs_delay: Duration = 0s,  // how much longer a page of runs takes than a refusal
 }
 
 // Returns what's sent in place of an answer, if anything is.
@@ -62,7 +64,17 @@ pub FakeServers is Peers {
     // Nothing is ever written, and a server never sees the other one's token.
     expect request.route[0] == "GET"
     if request.header("authorization") is some(sent) { expect sent == "Bearer for-{request.peer}" }
-    if @excuse(request) is some(response) { return response }
+
+    // No call is repeated sooner than the server said.
+    call = "{request.route} {request.query}"
+    if @refused_until.get(call) is some(until) { expect request.at >= until }
+    if @excuse(request) is some(response) {
+      if response.headers is [(_, wait)] and wait.to_int() is some(seconds) {
+        @refused_until[call] = request.at + 1s * max(seconds, 1)
+      }
+
+      return response
+    }
 
     match [request.peer] + request.route[1..] {
       ["requirements", "editions", "ED-7"] => FakeResponse { body: "\{\"frozen\":{@is_frozen}\}" }
@@ -74,7 +86,7 @@ pub FakeServers is Peers {
         asked = request.query.get("requirement")
         page = @page_of(@runs.filter(run => asked == run.requirement), request)
         if @later_runs.take() is some(runs) { @runs = runs }
-        page
+        FakeResponse { ..page, delay_ms: @runs_delay.ms() }
       }
       else => FakeResponse { status: 404 }
     }

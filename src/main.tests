@@ -1045,3 +1045,95 @@ test "any other failed call gets four tries" {
     expect Peers.first_replies["R0"].size == 1
   })
 }
+
+// A rate limit under which some call is answered every 15 minutes, if Retry-After is obeyed.
+data Throttle { calls: Count, window: Window, refusals_per_window: Count, is_503: Bool }
+
+type Count = Int where 1 <= it <= 6
+type Window = Int where 1 <= it <= 880
+type Setback = refused(seconds: Window) | failed
+
+fn Throttle.limit(self) -> RateLimit {
+  retry_after = @window / @refusals_per_window
+  window = 1s * max(retry_after, 1) * @refusals_per_window
+  RateLimit { calls: @calls, window, status: if @is_503 { 503 } else { 429 }, retry_after }
+}
+
+// Returns the report's files, without the time at which it was made.
+fn files_in(folder: Str) -> List<Text> {
+  ["evidence.csv", "gaps.csv", "unlinked-tests.csv", "report.html"].map(name => {
+    text = read_file("{folder}/{name}") else panic("{name} wasn't saved")
+    text.lines().filter(line => not line.contains("Made at ")).join("\n")
+  })
+}
+
+fn expect_same_report_after(slow_down: fn()) {
+  with_servers(() => {
+    unhindered = run_command("ED-7 --hardware CFG-B --out unhindered")
+    slow_down()
+    ended = run_command(command)
+    expect (ended.exit_code, ended.stdout) == (unhindered.exit_code, unhindered.stdout)
+    expect files_in("report") == files_in("unhindered")
+  })
+}
+
+test "servers that answer some call every 15 minutes give the same report as with no limit" (
+  requirements: Throttle,
+  tests: Throttle,
+  has_slow_answers: Bool,
+) {
+  Peers.requirements += List.filled_by(9, i => requirement("N{i}"))
+  expect_same_report_after(() => {
+    Peers.rate_limits["requirements"] = requirements.limit()
+    Peers.rate_limits["tests"] = tests.limit()
+    if has_slow_answers { Peers.runs_delay = 2s }
+  })
+}
+
+test "a call gets through refusals and three failures in any order" (setbacks: [Setback; 9]) {
+  var replies = List<FakeResponse>(), failures = 0, refused_for = 0
+  for setback in setbacks {
+    match setback {
+      :refused(seconds) if refused_for + seconds < 900 => {
+        replies.push(refusal(seconds))
+        refused_for += seconds
+      }
+      _ if failures < 3 => {
+        replies.push(FakeResponse { status: 502 })
+        failures += 1
+        refused_for = 0
+      }
+      _ => {}
+    }
+  }
+
+  expect_same_report_after(() => { Peers.first_replies["R1"] = replies })
+}
+
+test "a refusal that overtakes a slow answer doesn't end a second long wait" {
+  serve_many(3)
+  Peers.rate_limits["tests"] = RateLimit { calls: 1, window: 10m, retry_after: 600 }
+  Peers.runs_delay = 2s
+  with_servers(() => { expect run_to_report().took > 20m })
+}
+
+test "calls may wait for over 15 minutes while the server answers others" {
+  serve_many(60)
+  for i in 0..each(1, 7) { Peers.first_replies["R{i}"] = [refusal(1000)] }
+  Peers.runs_delay = 20s
+  with_servers(() => { expect run_to_report().took >= 1000s })
+}
+
+test "once the other calls are answered, a wait that's still too long stops the command" {
+  serve_many(9)
+  Peers.first_replies["R0"] = [refusal(1000)]
+  Peers.runs_delay = 20s
+  with_servers(() => { expect 40s <= time_to_give_up(" 1000 seconds") < 41s })
+}
+
+test "a call that fails for good ends the others' waits" {
+  serve_many(2)
+  Peers.first_replies["R0"] = [refusal(600)]
+  Peers.first_replies["R1"] = List.filled(4, FakeResponse { status: 500 })
+  with_servers(() => { expect time_to_give_up("can't read the runs of R1") < 5s })
+}
