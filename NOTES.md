@@ -17,6 +17,8 @@
 11. A dry run is never cited as evidence, on my hardware or on any other.
 12. If no run finished before `--since`, each requirement has the same status and evidence as without the option.
 13. A pass or failure dated before 1971 never goes into a report.
+14. A server that says when to call again, and answers some call at least every 15 minutes, gives me the same report as one with no limit.
+15. If the command gives up on a server, I get no report.
 
 ## Other rules
 - With `--since TIME`, a run that finished before TIME is a dry run, on any hardware. One that finished at TIME is formal. Times are compared to the microsecond, and finer digits are dropped.
@@ -43,7 +45,11 @@
 - Ids are compared exactly, apart from the hardware of a failure, and a statement's `from_hardware` when it's compared with the chosen name. A failure's gap shows the name as the run spelled it.
 - An id is refused, and no report is made, if it's blank, starts or ends with a space, or has a character that can't be seen, such as a tab, a no-break space or a zero-width space. An approver's name only needs one character that can be seen.
 - The two servers speak the small JSON API in README.md. A real server needs an adapter, or a change to the two modules that call it.
-- A server that limits the rate of calls has to send Retry-After, which is obeyed. Without it, the four tries are used up within a second, so a large edition can stop with exit code 3 every time.
+- A refusal is a 429 or 503 with a readable Retry-After. The 15 minutes run from the first refusal in a row. Any other end to a try starts them again, even an error or a timeout. A wait that ends at exactly 15 minutes is made.
+- Only the refused call waits, and the others go on. So a call may wait for over 15 minutes while the server answers others. The command gives up as soon as every call that it could make is waiting until too late.
+- A Retry-After that's a date is compared with this machine's clock. Messages round a wait up to whole seconds, and give one of over a billion as a billion.
+- If the server closes a kept connection before it sends anything, the call is sent once more on another, within the same try.
+- A server that limits the rate of calls has to send Retry-After. Without it, the four tries are used up within a second, so a large edition can stop with exit code 3 every time.
 - The runs are read one requirement at a time, so a run that is recorded while the command is working may be left for the next report. A list of more than one page is read twice. If it changes size between two pages, or the two readings differ, the command stops, and can be run again.
 - The command stops at the first page that repeats an id, in any list, and says that the id is listed twice. It says so even if that page's total has changed too.
 - In the CSV files, a cell that a spreadsheet could run as a formula or take for a number or a date, such as the id `3.10`, `E7` or `DEC-1`, begins with a `'`. Only English months are looked for.

@@ -70,6 +70,11 @@ A revision is a whole number that rises with each rewording. An outcome is `pass
 
 A pass or failure dated before `1971-01-01T00:00:00Z` is invalid, on any hardware and with any options, since some servers give an unknown time as 1970 or the year 1. The command stops with exit code 3, and names the run and its requirement. A voided run may have such a date, and so may `--since`. **No later placeholder is noticed.** A failure dated `2000-01-01T00:00:00Z` is taken to have finished then, so a later pass clears it.
 
+## Busy servers
+If either server sends a 429 or 503 with a readable Retry-After, in seconds or as a date, the command waits that long, and at least a second, and then repeats the call. Such a refusal doesn't use up one of the four tries. Before a wait of over ten seconds, it says on standard error how many seconds that is.
+
+It gives up only if the wait would make it over 15 minutes of nothing but refusals from that server. Then it stops at once, with exit code 3 and no report, and says how many seconds the server asked for. As long as the server answers some call every 15 minutes, there's no limit on the whole time.
+
 ## What's proved and what's tested
 The proofs cover how requirements are judged, for any records. These jobs are only tested, and the rules below all depend on them:
 - Reading the arguments, including TIME, calling the right addresses, reading the JSON, and handing each requirement the runs that were read for it.

@@ -38,7 +38,8 @@ fn FakeServers.excuse(edit self, request: PeerRequest) -> FakeResponse? {
   }
 
   limit = try @rate_limits.get(request.peer)
-  edit calls = @calls_in_window.get_or_insert((request.peer, request.at.round_down(limit.window)), 0)
+  edit calls =
+    @calls_in_window.get_or_insert((request.peer, request.at.round_down(limit.window)), 0)
   calls += 1
   if calls > limit.calls { refusal(limit.retry_after, limit.status) } else { none }
 }

@@ -5,13 +5,11 @@ import cli
 import file_trees
 import io
 import system
-import tasks
+import ./busy
 import ./records { Dossier, Id, Run, Statement, Target }
 import ./report { Report }
 import ./requirements_server { BadEdition, RequirementsServer }
 import ./test_server { TestServer }
-
-const max_calls_at_once = 8
 
 // Shows the test evidence for each requirement in a frozen edition, and what's lacking.
 // REQUIREMENTS_URL and TESTS_URL say where the two servers are. If they need bearer tokens, set
@@ -114,8 +112,7 @@ fn read_dossiers(
 
   approvals = requirements.approvals(edition) catch e { fail unreadable("the approvals", "{e}") }
   statements = if takes_credit { read_statements(requirements, edition) } else { [] }
-  runs =
-    tasks.map(listed, max_tasks: max_calls_at_once, requirement => read_runs(tests, requirement.id))
+  runs = busy.read_each(listed, requirement => read_runs(tests, requirement.id))
   records.dossiers(listed, approvals, statements, runs)
 }
 

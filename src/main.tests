@@ -5,6 +5,7 @@ import server/scenarios {
   Behavior, CommandResult, FakeResponse, Peers, checkpoint, main_host, peer_address, read_file,
   run_command, set_peer, set_peer_behavior, write_file,
 }
+import tasks
 import time
 import ./fake_servers { FakeServers, RateLimit, refusal }
 import ./model { Name, World }

@@ -1,18 +1,46 @@
 // What the two servers have in common: JSON over HTTP, and lists that come a page at a time.
+import error
 import json { Json }
 import web
+import ./busy
 import ./records { Id }
 
-// Every call only reads, so one that fails can simply be made again.
 pub fn client(url: Url, take auth: web.Auth?) -> web.Client {
-  retry = web.Retry { statuses: [429, 500, 502, 503, 504] }
-  web.Client { site: web.site(url), auth, timeout: 30s, retry }
+  web.Client { site: web.site(url), auth }
+}
+
+// Every call only reads, so one that fails can simply be made again. Waiting for a busy server is
+// part of one try.
+fn fetch(api: web.Client, path: Url) -> web.Response {
+  // A server that we've given up on is never taken to have answered.
+  claim if succeeds { busy.until_answered never failed }
+  claim if succeeds { not result.truncated }
+
+  // Without `truncate_body`, a refusal whose body broke off would lose its Retry-After.
+  call = web.Request { timeout: 30s, decompress: true, truncate_body: true }
+  retry = web.Retry { statuses: [429, 500, 502, 503, 504], retry_truncated: true }
+  var too_busy: busy.TooBusy? = none
+  sent = web.with_retries(call, retry, () => {
+    busy.until_answered(() => api.send(path, call)) catch e {
+      too_busy = e
+      :canceled(none)  // A try can't fail, so this is what ends them.
+    }
+  })
+
+  if too_busy is some(reason) { fail reason }
+  response = sent.require_success(call)
+  if response.truncated {
+    fail error.other("the response was too large, at over 16 MiB")
+  }
+
+  response
 }
 
 // The reading is strict, so that a record with two outcomes is refused and not taken for either.
 pub fn get<T: Json + Owned>(api: web.Client, path: Url) -> T {
-  response = api.request(path, web.Request { decompress: true })
-  json.decode_strict<T>(response.body, ignores_unknown_names: true)
+  claim if succeeds { fetch never failed }
+
+  json.decode_strict<T>(fetch(api, path).body, ignores_unknown_names: true)
 }
 
 // `total` is the size of the whole list.
