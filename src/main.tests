@@ -209,10 +209,18 @@ test "the chosen hardware may have a space or a dash in it, but none that can't 
     ("cfg b", "REQUIREMENTS_URL"),
     ("CFG\u{2013}B", "REQUIREMENTS_URL"),
     ("CFG\u{a0}B", "invisible"),
+    ("CFG-B\u{2800}", "invisible"),
+    ("CFG-\u{2801}", "REQUIREMENTS_URL"),
     ("CFG-B ", "padded"),
   )
   scenarios.run(main, autostart: false, () => {
     expect_refusal("ED --hardware '{hardware}' --out report", 2, message)
+  })
+}
+
+test "the edition's name can't have an empty Braille cell" {
+  scenarios.run(main, autostart: false, () => {
+    expect_refusal("E\u{2800}D --hardware CFG-B --out report", 2, "invisible")
   })
 }
 
@@ -260,9 +268,10 @@ test "a refused token can be told from a wrong address" {
   })
 }
 
-test "a no-break space can't move a failure to other hardware" {
+test "a blank character can't move a failure to other hardware" {
+  blank = each("\u{a0}", "\u{200b}", "\u{2800}")
   Peers.requirements = [requirement("R1", procedures: ["P1"])]
-  failure = json.encode(samples.run(:failed, 2)).replace("CFG-B", "CFG-B\u{a0}")
+  failure = json.encode(samples.run(:failed, 2)).replace("CFG-B", "CFG-B{blank}")
   body = "\{\"total\":2,\"items\":[{json.encode(samples.run(:passed, 1))},{failure}]\}"
   with_servers(() => {
     set_peer_behavior("tests", Behavior { path: "/runs", body })
@@ -270,8 +279,8 @@ test "a no-break space can't move a failure to other hardware" {
   })
 }
 
-test "a no-break space can't approve a rewording" {
-  unsigned = json.encode(approval(2, 3)).replace("Ines Roy", "\u{a0}")
+test "a blank character can't approve a rewording" {
+  unsigned = json.encode(approval(2, 3)).replace("Ines Roy", each("\u{a0}", "\u{200b}", "\u{2800}"))
   body = "\{\"total\":1,\"items\":[{unsigned}]\}"
   with_servers(() => {
     set_peer_behavior("requirements", Behavior { path: "/editions/ED-7/approvals", body })
@@ -709,6 +718,7 @@ test "--since goes anywhere, and takes a whole time in any zone, even in the fut
       "--since 2099-03-01T02:00:00+02:00 ED --similarity --hardware CFG-B --out report",
       "REQUIREMENTS_URL",
     ),
+    ("ED --hardware CFG-B --since 1970-01-01T00:00:00Z --out report", "REQUIREMENTS_URL"),
     ("ED --hardware CFG-B --since 2026-03-01 --out report", "--since"),
     ("ED --hardware CFG-B --since 2026-03-01T00:00:00 --out report", "--since"),
     ("ED --hardware CFG-B --since 2026-02-30T00:00:00Z --out report", "--since"),
