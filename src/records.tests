@@ -2,11 +2,20 @@ import json
 import unicode
 import ./samples
 
-// The characters at both ends of each range that Unicode calls a space, invisible or a control.
+// The characters at both ends of each range that Unicode calls a space, invisible or a control, and
+// the blanks that no property finds.
 fn unseen_chars() -> List<Char> {
-  ["White_Space", "Default_Ignorable_Code_Point", "Cc"]
-    .flat_map(property => unicode.property_ranges(property) else panic("it's a property"))
-    .map(code => Char.of(u32(code)) else panic("it's a character"))
+  blanks: List<Char> = [
+    '\u{2800}',   // BRAILLE PATTERN BLANK
+    '\u{13441}',  // EGYPTIAN HIEROGLYPH FULL BLANK
+    '\u{13442}',  // EGYPTIAN HIEROGLYPH HALF BLANK
+    '\u{16fe4}',  // KHITAN SMALL SCRIPT FILLER
+    '\u{1d159}',  // MUSICAL SYMBOL NULL NOTEHEAD
+  ]
+  blanks
+    + ["White_Space", "Default_Ignorable_Code_Point", "Cc"]
+      .flat_map(property => unicode.property_ranges(property) else panic("it's a property"))
+      .map(code => Char.of(u32(code)) else panic("it's a character"))
 }
 
 // Whether the record can still be read once the text `was` in it has become `now`.
@@ -43,6 +52,11 @@ test "no id has a character that its reader would overlook" {
 test "an id may be in any script, and have spaces and signs inside it" {
   id = each("3.10", "Mod B, rev. 2", "R2 & co/x", "Prüfung-1", "e\u{301}", "要求-1", "§4.2 ±5°")
   expect not is_read_as_each_id(id).has(false)
+}
+
+test "a Braille cell with any dots can be seen" {
+  cell = Char.of(u32(0x2800 + each(1..256))) else panic("it's a character")
+  expect not is_read_as_each_id("{cell}").has(false)
 }
 
 test "an approver's name has something to read" {
