@@ -43,7 +43,7 @@
 - A pass that's dated after the report doesn't count, since it could hide every real failure until that date. A failure that's dated after the report does.
 - A pass against newer wording than the edition's never counts, even with an approval.
 - Ids are compared exactly, apart from the hardware of a failure, and a statement's `from_hardware` when it's compared with the chosen name. A failure's gap shows the name as the run spelled it.
-- An id is refused, and no report is made, if it's blank, starts or ends with a space, or has a character that can't be seen, such as a tab, a no-break space or a zero-width space. An approver's name only needs one character that can be seen.
+- An id is refused, and no report is made, if it's blank, starts or ends with a space, or has a character that can't be seen, such as a tab, a no-break space or a zero-width space. That includes the empty Braille cell (U+2800) and four other blanks that Unicode calls printable: U+13441, U+13442, U+16FE4 and U+1D159. An approver's name only needs one character that can be seen.
 - The two servers speak the small JSON API in README.md. A real server needs an adapter, or a change to the two modules that call it.
 - A refusal is a 429 or 503 with a readable Retry-After. The 15 minutes run from the first refusal in a row. Any other end to a try starts them again, even an error or a timeout. A wait that ends at exactly 15 minutes is made.
 - Only the refused call waits, and the others go on. So a call may wait for over 15 minutes while the server answers others. The command gives up as soon as every call that it could make is waiting until too late.

@@ -2,8 +2,14 @@
 import json { Json }
 import unicode
 
+// Unicode calls these printable, but they draw nothing: the space, the empty Braille cell, two
+// Egyptian blanks, the Khitan filler and the null notehead.
+fn is_blank(c: Char) -> Bool {
+  c is ' ' | '\u{2800}' | '\u{13441}' | '\u{13442}' | '\u{16fe4}' | '\u{1d159}'
+}
+
 fn is_visible(c: Char) -> Bool {
-  c != ' ' and unicode.is_printable(c) and not unicode.is_default_ignorable(c)
+  not is_blank(c) and unicode.is_printable(c) and not unicode.is_default_ignorable(c)
 }
 
 // Ids are compared exactly, so one with a stray space or a character that nobody can see is refused
