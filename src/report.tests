@@ -53,8 +53,47 @@ test "every way to write a month with a number is marked" {
 }
 
 test "an id that only resembles a date is left as it is" {
-  id = each("BRK-1", "DECK-1", "DE-1", "SEP-REQ-1", "MAY", "12")
+  id = each(
+    "BRK-1",
+    "DECK-1",
+    "DE-1",
+    "SEP-REQ-1",
+    "MAY",
+    "12",
+    "AM",
+    "May PM",
+    "3 AMP",
+    "要求 9 AM",
+    "€",
+    "₹5",
+  )
   expect saved_as(id) == List<Text>.filled(10, id)
+}
+
+test "a time with AM or PM, or an amount of money, is marked in the CSV files alone" {
+  (edition, text) = ("Dec 1, 2026 10:00 AM", "Wake at 9 AM")
+  ids: List<Id> = ["9:30 AM", "1 pm", "1PM", "€5", "5 €", "£5.00", "PM-1", "12"]
+  dossiers = ids.map(id => {
+    Dossier {
+      requirement: Requirement { ..samples.requirement(id), text },
+      approvals: [],
+      runs: [],
+    }
+  })
+
+  report = Report(edition, target(), dossiers, [])
+  rows = csv.rows(report.file("evidence.csv"), ',')
+  expect rows[1..].map(cells => cells[0])
+    == ["'9:30 AM", "'1 pm", "'1PM", "'€5", "'5 €", "'£5.00", "PM-1", "12"]
+  expect rows[1..].all(cells => cells[3] == text and cells[6] == "'{edition}")
+
+  html = report.file("report.html")
+  expect ids.all(id => html.contains("<td>{id}</td>")) and html.contains("matrix: {edition} on")
+}
+
+test "a date with a time is marked wherever it's an id" {
+  id = each("12/1/2026 10:00 AM", "1-Dec-2026 10:00 am", "September 3, 2026 4Pm", "¥500")
+  expect saved_as(id) == List<Text>.filled(10, "'{id}")
 }
 
 test "the page has all three tables, flags what isn't satisfied, and escapes the servers' text" {
