@@ -31,6 +31,15 @@ FOLDER has to be new, so an earlier report is never replaced. It appears whole o
 | 4 | The report couldn't be saved |
 | 101 | The report is saved but its summary couldn't be printed, or the program has a bug |
 
+## Marks for spreadsheets
+In the CSV files, a `'` is put before a cell that a spreadsheet could run as a formula, and before a cell with one of these forms:
+- It has a digit, and otherwise only spaces, `E`, `e` and the signs `$ € £ ¥ % ( ) + - . , / :`, as in `3.10`, `E7`, `12:30` or `€5`. A whole number of up to 11 digits with no leading zero, such as `12`, isn't marked.
+- It has a digit, and its only letters from A to Z spell an English month or its first three letters or more, in any case, as in `DEC-1`.
+- It ends in a digit and then AM or PM, in any case and with or without a space, and has no other letters but such a month, as in `1PM` or `Dec 1, 2026 10:00 AM`.
+- It's `true` or `false`, in any case.
+
+A spreadsheet may still convert any other form, such as `₹5` or a month in another language. report.html has no marks.
+
 ## When a requirement is satisfied
 - It has at least one child or linked procedure, and all of its children are satisfied.
 - Each linked procedure is on the test server and has a pass that counts. That's one on the chosen hardware or on credited hardware, against the edition's wording or an approved older one, and neither a dry run nor dated after the report.

@@ -96,6 +96,63 @@ test "a date with a time is marked wherever it's an id" {
   expect saved_as(id) == List<Text>.filled(10, "'{id}")
 }
 
+// The pieces that numbers, dates and times are made of, and some that they aren't.
+table Piece    | spelling: Str | is_word: Bool {
+  digits       | "12"          | false
+  zero         | "0"           | false
+  space        | " "           | false
+  colon        | ":"           | false
+  slash        | "/"           | false
+  point        | "."           | false
+  comma        | ","           | false
+  minus        | "-"           | false
+  percent      | "%"           | false
+  bracket      | "("           | false
+  dollar       | "$"           | false
+  euro         | "€"           | false
+  pound        | "£"           | false
+  yen          | "¥"           | false
+  rupee        | "₹"           | false
+  exponent     | "E"           | true
+  month        | "Dec"         | true
+  long_month   | "JULY"        | true
+  word         | "at"          | true
+  foreign_word | "要"          | true
+}
+
+// "DecE" is the start of December too.
+fn spells_month(words: [Piece]) -> Bool { words is [:month | :long_month] | [:month, :exponent] }
+
+// Whether README.md lists this as a number, a date or a time. It ends with `suffix`, if that isn't
+// empty.
+fn is_listed_form(pieces: [Piece], suffix: Str) -> Bool {
+  words = pieces.filter(piece => piece.is_word)
+  if not pieces.any(piece => piece is :digits | :zero) { return false }
+  if not suffix.is_empty() {
+    return pieces is [.., :digits | :zero] | [.., :digits | :zero, :space]
+      and (words.is_empty() or spells_month(words))
+  }
+
+  is_plain = pieces.all(piece => piece is :digits | :zero) and pieces is [:zero] | [:digits, ..]
+  is_number = not pieces.has(:rupee) and words.all(word => word is :exponent)
+  (is_number and not is_plain) or spells_month(words.filter(word => word is not :foreign_word))
+}
+
+test "a cell is marked just if it has one of the forms in README.md" (drawn: [Piece; 3]) {
+  // None of these starts a formula, which would be marked too.
+  for first in [Piece.digits, :zero, :euro, :pound, :yen, :month] {
+    for ending in 0..=drawn.size {
+      for suffix in ["", "AM", "pm", "Pm"] {
+        pieces = [first] + drawn[..ending]
+        title = pieces.map(piece => piece.spelling).join("") + suffix
+        report = Report("ED-7", target(), [], [Procedure { id: "P1", title }])
+        cell = csv.rows(report.file("unlinked-tests.csv"), ',')[1][1]
+        expect (title, cell.starts_with("'")) == (title, is_listed_form(pieces, suffix))
+      }
+    }
+  }
+}
+
 test "the page has all three tables, flags what isn't satisfied, and escapes the servers' text" {
   untested = Requirement { ..samples.requirement("R2"), text: "<script>a < b</script>" }
   html = report_on([
