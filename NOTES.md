@@ -52,7 +52,7 @@
 - A server that limits the rate of calls has to send Retry-After. Without it, the four tries are used up within a second, so a large edition can stop with exit code 3 every time.
 - The runs are read one requirement at a time, so a run that is recorded while the command is working may be left for the next report. A list of more than one page is read twice. If it changes size between two pages, or the two readings differ, the command stops, and can be run again.
 - The command stops at the first page that repeats an id, in any list, and says that the id is listed twice. It says so even if that page's total has changed too.
-- In the CSV files, a cell that a spreadsheet could run as a formula or take for a number or a date, such as the id `3.10`, `E7` or `DEC-1`, begins with a `'`. Only English months are looked for.
+- In the CSV files, a cell that a spreadsheet could run as a formula begins with a `'`, and so do the forms of numbers and dates that README.md lists. Before AM or PM, only one plain space is allowed, and a letter of any script counts as another letter.
 - Safety in a spreadsheet comes before exact wording. So in the CSV files, a `=`, `@`, `+` or `-` straight after a line break, a tab, a comma or a semicolon can get a `'` before it, and a bulleted line reads `'- start`. report.html has no such marks.
 - In report.html, a row's id, its status and its kind of gap stay on one line. Every other column wraps, including titles.
 - A child that isn't in the edition, a link to a procedure that isn't on the test server, and a breakdown that goes in a circle are gaps, so the rest of the edition can still be reported on.
