@@ -1,7 +1,7 @@
 # Notes
 
 ## Open questions
-- **May `--since` drop a dry run's failure that was never cleared?** The ticket leaves every dry run out, but doesn't mention rules 4, 5, 7 and 9. Say that P failed on my hardware in a dry run, and its only later pass was on credited hardware, or against older wording. Leaving the failure out would sign the requirement off. So would leaving out the failure of a procedure that isn't linked. For now those rules win, and such a failure is still a `failed` gap. If a rehearsal's failure means nothing, they need an exception. Until then, the lab can retest it or void the run.
+None.
 
 ## Rules that must always hold
 1. Every requirement in the edition has exactly one row.

@@ -61,7 +61,7 @@ A pass on the chosen hardware is cited if it's later than every applicable failu
 ## Leaving out dry runs
 `--since TIME` says when formal testing began. TIME is in RFC 3339 with a zone, such as `2026-03-01T00:00:00Z`, and may be in the future. A run that finished before it is a dry run, on any hardware, and is never cited as evidence. Dry runs are still read, so an invalid one stops the report. Approvals and statements all still apply. The summary gives TIME in UTC, and so does the `missing` gap of a procedure with no formal pass.
 
-**The option never signs off a failure that wasn't cleared.** A dry run's failure is left out if a later pass cleared it, even a dry one, or if its procedure is linked and has no formal pass that counts anyway. Otherwise it's still a `failed` gap, which says that it was a dry run. That happens when the formal pass is against older wording than the failure, or on hardware that can't clear it. It also happens when the procedure isn't linked, and the requirement has no other sort of gap. Retest it, or void the run. NOTES.md asks whether that's what you want.
+**The option never signs off a failure that wasn't cleared.** A dry run's failure is left out if a later pass cleared it, even a dry one, or if its procedure is linked and has no formal pass that counts anyway. Otherwise it's still a `failed` gap, which says that it was a dry run. That happens when the formal pass is against older wording than the failure, or on hardware that can't clear it. It also happens when the procedure isn't linked, and the requirement has no other sort of gap. Retest it, or void the run.
 
 ## What the servers have to answer
 All calls are GETs that return JSON. A list comes in pages, as `{"total": 120, "items": [...]}`, where `total` counts the whole list and `offset` is the number of items to skip. The server chooses the size of a page, up to 16 MiB. Ids are unique within a list, and the command stops at the first page that repeats one. A list's order stays the same from call to call. A list of more than one page is read twice, to see that it didn't change. demo/brake-unit.json has examples of each item.
@@ -76,6 +76,8 @@ All calls are GETs that return JSON. A list comes in pages, as `{"total": 120, "
 | Tests | `/runs?requirement=ID&offset=N` | `id`, `procedure`, `requirement`, `revision`, `hardware`, `outcome`, `finished_at` |
 
 A revision is a whole number that rises with each rewording. An outcome is `passed`, `failed` or `voided`, and a time is in RFC 3339. A run's `revision` and `hardware` may be null or absent, and every other field is required. An id can't be blank, be padded or have an invisible character. Other fields are ignored. A call gets 30 seconds and up to four tries, and eight are made at a time.
+
+**A server must list only approvals and statements that are in force.** Every one that's listed counts, even if another field marks it as a draft or as withdrawn.
 
 A pass or failure dated before `1971-01-01T00:00:00Z` is invalid, on any hardware and with any options, since some servers give an unknown time as 1970 or the year 1. The command stops with exit code 3, and names the run and its requirement. A voided run may have such a date, and so may `--since`. **No later placeholder is noticed.** A failure dated `2000-01-01T00:00:00Z` is taken to have finished then, so a later pass clears it.
 
