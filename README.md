@@ -117,7 +117,7 @@ Proved of the gaps and the unlinked tests:
 - The unlinked tests are exactly the procedures that no requirement links.
 
 Proved of reading and saving:
-- Each list that's used has all the pages of one reading, in order, and nothing else. No report is made once a call has failed for good.
+- Each list that's used has all the pages of one reading, in order, and nothing else. No report is made once a call has failed for good, or the command has given up on a busy server. How long it waits, when it gives up, and that a rate limit doesn't change the report are only tested.
 - The report is made from all of the requirements and procedures that were read, and each requirement gets all of its approvals. With `--similarity` it gets just the statements that list it, in the server's order, and without it none are asked for.
 - Runs are judged with the `--hardware`, `--similarity` and `--since` that were read. The report's time is taken once all runs have been read, and the clock is trusted.
 - The evidence table has each row's id and status, and the table of gaps has one line for each gap.
@@ -126,4 +126,4 @@ Proved of reading and saving:
 
 The command checks these every time, and stops if one is false: the edition is frozen, each list has as many items as each of its pages counts, no id is blank or has an invisible character, no id is in a list twice, a list of several pages is the same when it's read again, each run is about the requirement that was asked for, and no pass or failure is dated before 1971. That this catches a list that's edited between two pages, and that no page is asked for after one that repeats an id, are only tested. A server is trusted to count all of its records, and is read for as long as it sends new ids within its total.
 
-The tests compare the saved statuses, gaps and citations with a slow model, both directly and through fake servers. They run the command through server failures, kills and power cuts, and run the built program on 30,000 requirements, a third of them in one chain and a third in one circle. With `--similarity` they run it on 20,000 requirements and 1,020 statements, 20 of which list nearly all of them. With `--since` they run it on 10,000 requirements and 40,000 dry runs. Which of report.html's columns wrap is tested by reading its style sheet, and not in a browser.
+The tests compare the saved statuses, gaps and citations with a slow model, both directly and through fake servers. They run the command through server failures, rate limits, kills and power cuts, and run the built program on 30,000 requirements, a third of them in one chain and a third in one circle. With `--similarity` they run it on 20,000 requirements and 1,020 statements, 20 of which list nearly all of them. With `--since` they run it on 10,000 requirements and 40,000 dry runs. Waits of minutes are tested in simulated time, and those of seconds on the built program too. Which cells get a `'` is tested by reading the files, and not in a spreadsheet. Which of report.html's columns wrap is tested by reading its style sheet, and not in a browser.

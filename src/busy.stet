@@ -87,6 +87,8 @@ fn wait_out(asked: Duration, now: MonotonicTime) {
 
 // Makes one try, which is repeated for as long as the server says when to call again.
 pub fn until_answered(send: fn() -> web.SendResult) -> web.SendResult {
+  claim if succeeds { wait_out never failed }
+
   loop {
     sent = send()
     (now, asked) = (Clock.monotonic(), wait_asked_by(sent))
