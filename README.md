@@ -49,6 +49,8 @@ A failure also applies if its hardware looks like the chosen one. Two names look
 
 **No other misspelling is noticed.** A failure on `CFG.B` or `unknown` is on other hardware, so it's set aside with no warning, and an earlier pass on `CFG-B` stands.
 
+A child that isn't in the edition, a link to a procedure that isn't on the test server, and a breakdown that goes in a circle are gaps, so the rest of the edition can still be reported on.
+
 NOTES.md has the details, such as which failures are applicable.
 
 ## Credit for other hardware
@@ -64,7 +66,7 @@ A pass on the chosen hardware is cited if it's later than every applicable failu
 **The option never signs off a failure that wasn't cleared.** A dry run's failure is left out if a later pass cleared it, even a dry one, or if its procedure is linked and has no formal pass that counts anyway. Otherwise it's still a `failed` gap, which says that it was a dry run. That happens when the formal pass is against older wording than the failure, or on hardware that can't clear it. It also happens when the procedure isn't linked, and the requirement has no other sort of gap. Retest it, or void the run.
 
 ## What the servers have to answer
-All calls are GETs that return JSON. A list comes in pages, as `{"total": 120, "items": [...]}`, where `total` counts the whole list and `offset` is the number of items to skip. The server chooses the size of a page, up to 16 MiB. Ids are unique within a list, and the command stops at the first page that repeats one. A list's order stays the same from call to call. A list of more than one page is read twice, to see that it didn't change. demo/brake-unit.json has examples of each item.
+A real server needs an adapter to this API, or a change to the two modules that call it. All calls are GETs that return JSON. A list comes in pages, as `{"total": 120, "items": [...]}`, where `total` counts the whole list and `offset` is the number of items to skip. The server chooses the size of a page, up to 16 MiB. Ids are unique within a list, and the command stops at the first page that repeats one. A list's order stays the same from call to call. A list of more than one page is read twice, to see that it didn't change. demo/brake-unit.json has examples of each item.
 
 | Server | Path | Fields |
 |-|-|-|
