@@ -1,8 +1,10 @@
 // Puts the evidence and the breakdown together, in one row for each requirement.
+part matrix/comparisons
+
 import ./breakdown
 import ./evidence { Evidence, Gap }
 import ./promises
-import ./records { Dossier, Id, Procedure, Requirement, Target, looks_alike }
+import ./records { Dossier, Id, Procedure, Requirement, Run, Target, looks_alike }
 
 pub data Row {
   requirement: Requirement,
@@ -399,279 +401,6 @@ pub fn rows(dossiers: [Dossier], catalog: Set<Id>, target: Target) -> List<Row> 
   }
 
   rolled
-}
-
-// A requirement that cites only the chosen hardware has cleared that hardware's failures there too.
-proof fn verified_without_credit(dossier: Dossier, row: Row, catalog: Set<Id>, target: Target) {
-  require promises.is_verified(dossier, catalog, target)
-  require promises.is_all_the_evidence(dossier, row.evidence, catalog, target)
-  require every shown in row.evidence { shown.pass.hardware == target.hardware }
-  claim promises.is_verified(dossier, catalog, Target { ..target, takes_credit: false })
-
-  spec plain = Target { ..target, takes_credit: false }
-  prove every failure in dossier.runs {
-    if promises.is_applicable_failure(dossier, failure, plain) {
-      promises.is_applicable_failure(dossier, failure, target)
-        and promises.is_cleared(dossier, failure, target)
-        and promises.is_cleared(dossier, failure, plain)
-    }
-  }
-}
-
-// If a marked row can only be unsatisfied when a marked one on a lower level is, then none is.
-proof fn holds_on_every_level(marked: [Bool], satisfied: [Bool], levels: [Int], depth: Int) {
-  require marked.size == levels.size, satisfied.size == levels.size
-  require every level in levels { level >= 0 }
-  require every i in 0..levels.size {
-    if marked[i] and not satisfied[i] {
-      any j in 0..levels.size { marked[j] and not satisfied[j] and levels[j] < levels[i] }
-    }
-  }
-
-  decreases depth
-  claim every i in 0..levels.size {
-    if marked[i] and levels[i] < depth { satisfied[i] }
-  }
-
-  if depth > 0 { holds_on_every_level(marked, satisfied, levels, depth - 1) }
-}
-
-// The harm: a row says just "satisfied", so that nobody reviews the statement that it depends on.
-// Nothing calls this. It makes both reports so that its claim can compare them.
-pub fn plain_rows_need_no_credit(dossiers: [Dossier], catalog: Set<Id>, target: Target) -> Bool {
-  claim result
-
-  plain = Target { ..target, takes_credit: false }
-  with_credit = rows(dossiers, catalog, target)
-  without = rows(dossiers, catalog, plain)
-
-  spec requirements = dossiers.map(dossier => dossier.requirement)
-  spec levels = requirements.map(each => breakdown.level_of(requirements, each.id))
-  spec marked = with_credit.map(row => row.is_satisfied() and not row.is_by_similarity())
-  spec satisfied = without.map(row => row.is_satisfied())
-
-  prove every i in 0..dossiers.size {
-    if marked[i] { promises.is_verified(dossiers[i], catalog, plain) }
-  } by {
-    verified_without_credit(dossiers[i], with_credit[i], catalog, target)
-  }
-
-  prove every i in 0..dossiers.size {
-    every j in 0..dossiers.size {
-      if marked[i] and requirements[i].children.has(requirements[j].id) {
-        marked[j] and levels[j] < levels[i]
-      }
-    }
-  }
-
-  prove every i in 0..dossiers.size {
-    if marked[i] and not satisfied[i] {
-      any j in 0..dossiers.size {
-        requirements[i].children.has(requirements[j].id) and not satisfied[j]
-      }
-    }
-  }
-
-  prove every i in 0..dossiers.size {
-    if marked[i] { satisfied[i] }
-  } by {
-    holds_on_every_level(marked, satisfied, levels, levels[i] + 1)
-  }
-
-  for i, row in with_credit {
-    prove if marked[i] { satisfied[i] }
-    if row.is_satisfied() and not row.is_by_similarity() and not without[i].is_satisfied() {
-      return false
-    }
-  }
-
-  true
-}
-
-// Whether each satisfied row's children are satisfied, and on a lower level.
-spec fn is_layered(rows: [Row], levels: [Int]) -> Bool {
-  levels.size == rows.size and every level in levels { level >= 0 } and every i, row in rows {
-    every j, below in rows {
-      if row.is_satisfied() and row.requirement.children.has(below.requirement.id) {
-        below.is_satisfied() and levels[j] < levels[i]
-      }
-    }
-  }
-}
-
-// If only a child could stop a row of `these` from being satisfied in `those`, then nothing does.
-proof fn satisfied_in_both(these: [Row], those: [Row], levels: [Int]) {
-  require these.size == those.size, is_layered(these, levels)
-  require every i, row in these {
-    row.requirement == those[i].requirement
-      and if row.is_satisfied() and are_children_satisfied(those, row.requirement) {
-        those[i].is_satisfied()
-      }
-  }
-
-  claim every i, row in these {
-    if row.is_satisfied() { those[i].is_satisfied() }
-  }
-
-  spec marked = these.map(row => row.is_satisfied())
-  spec satisfied = those.map(row => row.is_satisfied())
-
-  prove every i in 0..these.size {
-    if marked[i] { satisfied[i] }
-  } by {
-    holds_on_every_level(marked, satisfied, levels, levels[i] + 1)
-  }
-}
-
-// The harm: a well-chosen time hides a failure, and signs off what wouldn't be signed off without.
-// Nothing calls this either.
-pub fn since_satisfies_nothing_new(
-  dossiers: [Dossier],
-  catalog: Set<Id>,
-  target: Target,
-) -> ProofOnly<Bool> {
-  claim result
-
-  plain = Target { ..target, since: none }
-  with_since = rows(dossiers, catalog, target)
-  without = rows(dossiers, catalog, plain)
-
-  spec requirements = dossiers.map(dossier => dossier.requirement)
-  spec levels = requirements.map(each => breakdown.level_of(requirements, each.id))
-  prove every dossier in dossiers {
-    if promises.is_verified(dossier, catalog, target) {
-      promises.is_verified(dossier, catalog, plain)
-    }
-  }
-
-  proof satisfied_in_both(with_since, without, levels)
-
-  proof_only(
-    every i,
-    row in with_since {
-      if row.is_satisfied() { without[i].is_satisfied() }
-    },
-  )
-}
-
-// Whether each pass in `these` has one in `those` from the same procedure and instant, which takes
-// credit only if it does. So the two can differ only in which of several tied runs they name.
-spec fn is_matched(these: [Evidence], those: [Evidence], target: Target) -> Bool {
-  every shown in these {
-    any other in those {
-      other.pass.procedure == shown.pass.procedure
-        and other.pass.finished_at == shown.pass.finished_at
-        and (other.pass.hardware == target.hardware) == (shown.pass.hardware == target.hardware)
-    }
-  }
-}
-
-// If only a child could make a row by similarity in `these` and not in `those`, then nothing does.
-proof fn by_similarity_in_both(these: [Row], those: [Row], levels: [Int]) {
-  require these.size == those.size, is_layered(these, levels)
-  require every i, row in these {
-    row.requirement == those[i].requirement
-      and if row.is_by_similarity() and not those[i].is_by_similarity() {
-        has_child_by_similarity(these, row.requirement)
-          and not has_child_by_similarity(those, row.requirement)
-      }
-  }
-
-  claim every i, row in these {
-    if row.is_by_similarity() { those[i].is_by_similarity() }
-  }
-
-  spec marked = these.map(row => row.is_by_similarity())
-  spec credited = those.map(row => row.is_by_similarity())
-
-  prove every i in 0..these.size {
-    if marked[i] { credited[i] }
-  } by {
-    holds_on_every_level(marked, credited, levels, levels[i] + 1)
-  }
-}
-
-// With no dry runs, the same requirements are verified, and the same passes may be cited.
-proof fn same_without_dry_runs(
-  dossier: Dossier,
-  these: [Evidence],
-  those: [Evidence],
-  catalog: Set<Id>,
-  target: Target,
-) {
-  require every run in dossier.runs { promises.is_formal(run, target) }
-  require promises.is_all_the_evidence(dossier, these, catalog, target)
-  require promises.is_all_the_evidence(dossier, those, catalog, Target { ..target, since: none })
-  claim promises.is_verified(dossier, catalog, target)
-    == promises.is_verified(dossier, catalog, Target { ..target, since: none })
-  claim is_matched(these, those, target) and is_matched(those, these, target)
-
-  spec plain = Target { ..target, since: none }
-  prove every procedure in dossier.requirement.procedures {
-    promises.is_passing(dossier, procedure, catalog, target)
-      == promises.is_passing(dossier, procedure, catalog, plain)
-  }
-
-  prove every shown in these {
-    promises.is_passing(dossier, shown.pass.procedure, catalog, target)
-  }
-
-  prove every shown in those {
-    promises.is_passing(dossier, shown.pass.procedure, catalog, plain)
-  }
-
-  // Each is the best pass of its procedure, so neither is later or on better hardware.
-  prove every shown in these {
-    every other in those {
-      if other.pass.procedure == shown.pass.procedure {
-        other.pass.finished_at == shown.pass.finished_at
-          and (other.pass.hardware == target.hardware) == (shown.pass.hardware == target.hardware)
-      }
-    }
-  }
-}
-
-// If no run is a dry run, the option changes no row's status or evidence. Nothing calls this
-// either.
-pub fn since_changes_nothing_without_dry_runs(
-  dossiers: [Dossier],
-  catalog: Set<Id>,
-  target: Target,
-) -> ProofOnly<Bool> {
-  require dossiers.all(dossier => {
-    dossier.runs.all(run => run.finished_at >= (target.since else run.finished_at))
-  })
-
-  claim result
-
-  with_since = rows(dossiers, catalog, target)
-  without = rows(dossiers, catalog, Target { ..target, since: none })
-
-  spec requirements = dossiers.map(dossier => dossier.requirement)
-  spec levels = requirements.map(each => breakdown.level_of(requirements, each.id))
-  prove every i, dossier in dossiers {
-    promises.is_verified(dossier, catalog, target)
-        == promises.is_verified(dossier, catalog, Target { ..target, since: none })
-      and is_matched(with_since[i].evidence, without[i].evidence, target)
-      and is_matched(without[i].evidence, with_since[i].evidence, target)
-  } by {
-    same_without_dry_runs(dossier, with_since[i].evidence, without[i].evidence, catalog, target)
-  }
-
-  proof satisfied_in_both(with_since, without, levels)
-  proof satisfied_in_both(without, with_since, levels)
-  proof by_similarity_in_both(with_since, without, levels)
-  proof by_similarity_in_both(without, with_since, levels)
-
-  proof_only(
-    every i,
-    row in with_since {
-      row.is_satisfied() == without[i].is_satisfied()
-        and row.is_by_similarity() == without[i].is_by_similarity()
-        and is_matched(row.evidence, without[i].evidence, target)
-        and is_matched(without[i].evidence, row.evidence, target)
-    },
-  )
 }
 
 // Returns the tests that support no requirement, in the test server's order.
