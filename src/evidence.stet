@@ -1,5 +1,6 @@
 // Weighs the runs of one requirement, and says what they show and what's lacking.
 import ./coverage { Objection }
+import ./dry_failures
 import ./promises
 import ./records {
   Approval, Dossier, Id, Requirement, Revision, Run, Statement, Target, bare_spelling,
@@ -262,8 +263,7 @@ fn assess_linked(dossier: Dossier, catalog: Set<Id>, target: Target) -> Assessme
 
     match standing(dossier, procedure, target) {
       :passed(pass) => evidence.push(evidence_from(dossier, pass, target))
-      // With no retest there's no formal pass to hold back, so a dry run's failure is left out.
-      :failed(failure, none) if coverage.is_dry_run(failure, target) => {
+      :failed(failure, retest) if dry_failures.can_leave_out_linked(failure, retest, target) => {
         gaps.push(nearest_miss(dossier, procedure, target))
       }
       :failed(failure, retest) => {
@@ -298,6 +298,8 @@ fn unlinked_failures(dossier: Dossier, target: Target) -> List<Gap> {
   })
 }
 
+// Judges a requirement by its own tests. These aren't its final gaps: `matrix.rows` adds those
+// about its children, and may then leave out dry runs' failures, as dry_failures.stet explains.
 // `catalog` has the id of each procedure on the test server.
 pub fn assess(dossier: Dossier, catalog: Set<Id>, target: Target) -> Assessment {
   claim result.gaps.is_empty() == promises.is_verified(dossier, catalog, target)
@@ -311,23 +313,4 @@ pub fn assess(dossier: Dossier, catalog: Set<Id>, target: Target) -> Assessment 
   }
 
   assessment
-}
-
-// Leaves out the dry runs' failures of unlinked procedures, unless that would leave no gap, and so
-// sign off a requirement whose failure was never cleared.
-pub fn gaps_to_report(requirement: Requirement, take gaps: List<Gap>, target: Target) -> List<Gap> {
-  claim result.is_empty() == (old gaps).is_empty()
-  claim every gap in result { (old gaps).has(gap) }
-  claim every gap in old gaps {
-    result.has(gap) or promises.is_unlinked_dry_failure(requirement, gap, target)
-  }
-
-  claim promises.has_no_needless_dry_run(requirement, result, target)
-
-  others = gaps.filter(gap => {
-    :failure(run, _, _) = gap else return true
-    not coverage.is_dry_run(run, target) or requirement.procedures.has(run.procedure)
-  })
-
-  if others.is_empty() { gaps } else { others }
 }

@@ -1,9 +1,14 @@
 // Puts the evidence and the breakdown together, in one row for each requirement. `rows` makes them
-// in two steps: `own_rows` judges each requirement by itself, and `rolled_up` adds what it inherits
-// from its children. The two parts hold only proofs.
+// in three steps:
+// 1. `own_rows` judges each requirement by itself.
+// 2. `rolled_up` adds what it inherits from its children.
+// 3. `without_needless_dry_failures` drops the dry runs' failures that other gaps make needless.
+//
+// The two parts hold only proofs.
 part matrix/comparisons, matrix/lemmas
 
 import ./breakdown
+import ./dry_failures
 import ./evidence { Evidence, Gap }
 import ./harms
 import ./promises
@@ -98,14 +103,16 @@ pub fn rows(dossiers: [Dossier], catalog: Set<Id>, target: Target) -> List<Row> 
 
   requirements = dossiers.map(dossier => dossier.requirement)
   own = own_rows(dossiers, catalog, breakdown.circular(requirements), target)
-  rolled = rolled_up(own, target)
+  rolled = rolled_up(own)
+  finished = without_needless_dry_failures(rolled, target)
 
   spec levels = requirements.map(each => breakdown.level_of(requirements, each.id))
   proof verified_leaves_have_passed(dossiers, catalog, target)
   proof own_failures_are_cleared_there(dossiers, target)
-  proof satisfied_rows_rest_on_tests(dossiers, rolled, levels, target)
+  proof evidence_hides_no_failure(dossiers, finished, catalog, target)
+  proof satisfied_rows_rest_on_tests(dossiers, finished, levels, target)
 
-  rolled
+  finished
 }
 
 // Returns the rows as they would be if every child in the edition were satisfied.
@@ -147,7 +154,7 @@ fn own_rows(dossiers: [Dossier], catalog: Set<Id>, circular: Set<Id>, target: Ta
 
 // Gives each parent a gap for each of its children that isn't satisfied, and tells it of any credit
 // that's taken below it.
-fn rolled_up(rows: [Row], target: Target) -> List<Row> {
+fn rolled_up(rows: [Row]) -> List<Row> {
   claim result.size == rows.size
   claim every i, row in result {
     row.requirement == rows[i].requirement and row.evidence == rows[i].evidence
@@ -162,10 +169,6 @@ fn rolled_up(rows: [Row], target: Target) -> List<Row> {
     every gap in row.gaps {
       rows[i].gaps.has(gap) or is_unsatisfied_child(result, row.requirement, gap)
     }
-  }
-
-  claim every row in result {
-    promises.has_no_needless_dry_run(row.requirement, row.gaps, target)
   }
 
   claim every row in result {
@@ -191,14 +194,38 @@ fn rolled_up(rows: [Row], target: Target) -> List<Row> {
     })
 
     has_credit_below = row.requirement.children.any(child => credited.has(child))
-    gaps = evidence.gaps_to_report(row.requirement, row.gaps + inherited, target)
-    Row { ..row, gaps, has_credit_below }
+    Row { ..row, gaps: row.gaps + inherited, has_credit_below }
   })
 
   proof unsatisfied_has_the_rows_with_gaps(rows, rolled, unsatisfied)
   proof credited_has_the_rows_with_credit(rows, rolled, credited)
 
   rolled
+}
+
+// Drops the dry runs' failures of unlinked procedures, from each row that has another sort of gap.
+fn without_needless_dry_failures(take rows: List<Row>, target: Target) -> List<Row> {
+  claim result.size == (old rows).size
+  claim every i, row in result {
+    given = (old rows)[i]
+    row.requirement == given.requirement
+      and row.evidence == given.evidence
+      and row.has_credit_below == given.has_credit_below
+      and row.is_satisfied() == given.is_satisfied()
+      and every gap in row.gaps { given.gaps.has(gap) }
+  }
+
+  claim every row in result {
+    promises.has_no_needless_dry_run(row.requirement, row.gaps, target)
+  }
+
+  var finished = List<Row>()
+  for row in take rows {
+    gaps = dry_failures.leave_out_unlinked(row.requirement, row.gaps, target)
+    finished.push(Row { ..row, gaps })
+  }
+
+  finished
 }
 
 fn child_gaps(parent: Requirement, gap_of: fn(Id) -> Gap?) -> List<Gap> {

@@ -12,7 +12,7 @@ pub spec fn is_approved(dossier: Dossier, revision: Int) -> Bool {
 
 // Whether a statement credits the hardware that it's from. A dossier's statements are those that
 // list its requirement.
-pub spec fn is_in_force(statement: Statement, target: Target) -> Bool {
+pub spec fn gives_credit(statement: Statement, target: Target) -> Bool {
   target.takes_credit
     and statement.to_hardware == target.hardware
     and not looks_alike(statement.from_hardware, target.hardware)
@@ -20,7 +20,7 @@ pub spec fn is_in_force(statement: Statement, target: Target) -> Bool {
 
 // Whether the statement credits this run's hardware, by its exact name.
 pub spec fn credits(statement: Statement, run: Run, target: Target) -> Bool {
-  is_in_force(statement, target) and run.hardware == statement.from_hardware
+  gives_credit(statement, target) and run.hardware == statement.from_hardware
 }
 
 pub spec fn is_on_right_hardware(dossier: Dossier, run: Run, target: Target) -> Bool {
@@ -40,7 +40,7 @@ pub spec fn is_statement_for_pass(
 
 // Whether the statement credits this run's hardware, or a name that looks like it.
 pub spec fn brings_in(statement: Statement, run: Run, target: Target) -> Bool {
-  is_in_force(statement, target)
+  gives_credit(statement, target)
     and run.hardware is some(name)
     and looks_alike(name, statement.from_hardware)
 }

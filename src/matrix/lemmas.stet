@@ -30,6 +30,26 @@ proof fn own_failures_are_cleared_there(dossiers: [Dossier], target: Target) {
   }
 }
 
+// A cited pass's wording is approved, so a failure against later wording applies, and was cleared.
+proof fn evidence_hides_no_failure(
+  dossiers: [Dossier],
+  rows: [Row],
+  catalog: Set<Id>,
+  target: Target,
+) {
+  require rows.size == dossiers.size
+  require every i, row in rows {
+    row.requirement == dossiers[i].requirement
+      and promises.is_all_the_evidence(dossiers[i], row.evidence, catalog, target)
+  }
+
+  claim every i, row in rows {
+    harms.hides_no_failure_of_later_wording(dossiers[i], row, target)
+  }
+
+  own_failures_are_cleared_there(dossiers, target)
+}
+
 // Whether each step down from a satisfied row leads to a satisfied row on a lower level, and each
 // one that has no children has passed.
 spec fn steps_down_to_tests(
