@@ -1,11 +1,13 @@
-// Waits for a server that says when to call again, and decides when to give up on it.
+// Paces the calls to a server. `read_each` makes eight at a time, and `until_answered` waits when
+// the server says when to call again. They share a Backlog, because we only give up on a server
+// once all of the calls that we could make are waiting until too late.
 import tasks
 import web
 
 const max_calls_at_once = 8
-const patience = 15m
+const patience = 15m  // how long a server may send nothing but refusals
 const longest_silent_wait = 10s
-const reader_finished = tasks.Notify.new()
+const item_finished = tasks.Notify.new()
 
 // What the calls to a server know together. The two servers are read in turn, and the first ends
 // with an answer, so each starts afresh.
@@ -16,7 +18,14 @@ type Backlog {
   unread: Int = 0,                // the items that `read_each` hasn't finished
 }
 
-shared port Calls = Backlog { note_try, begin_wait, end_wait, add_unread, is_hopeless }
+shared port Calls = Backlog {
+  note_try,
+  begin_wait,
+  end_wait,
+  begin_reading,
+  finish_item,
+  is_hopeless,
+}
 
 default Calls = Backlog {}
 
@@ -32,23 +41,31 @@ fn Backlog.end_wait(edit self, due: MonotonicTime) {
   _ = @due.swap_remove(@due.find(due) else panic("the wait has begun"))
 }
 
-fn Backlog.add_unread(edit self, count: Int) {
-  @unread += count
-  reader_finished.wake_all()
+fn Backlog.begin_reading(edit self, items: Size) { @unread += items }
+
+// This may leave one reader fewer, so those that are waiting have to ask `is_hopeless` again.
+fn Backlog.finish_item(edit self) {
+  @unread -= 1
+  item_finished.wake_all()
+}
+
+// How many tasks are making calls. In `read_each`, there's one for each unread item, up to the
+// limit. Outside it nothing is unread, and the main task is the only one.
+fn Backlog.readers(self) -> Int {
+  if @unread == 0 { 1 } else { min(@unread, max_calls_at_once) }
 }
 
 // Whether every reader is waiting until it's too late. Until then, another's call may be answered.
 fn Backlog.is_hopeless(self) -> Bool {
-  readers = @unread.clamp(1, max_calls_at_once)
-  @due.count(due => due - @unanswered_since > patience) >= readers
+  @due.count(due => due - @unanswered_since > patience) >= @readers()
 }
 
 // Reads several items at a time from one server. `read_one` makes one call at a time.
 pub fn read_each<X, T, E>(items: [X], read_one: concurrent fn(X) -> T fails E) -> List<T> {
-  Calls.add_unread(items.size)
+  Calls.begin_reading(items.size)
   tasks.map(items, max_tasks: max_calls_at_once, item => {
     found = read_one(item)
-    Calls.add_unread(-1)
+    Calls.finish_item()
     found
   })
 }
@@ -57,7 +74,8 @@ pub data TooBusy { asked: Duration }
 
 pub TooBusy is Shown {
   fn text(self) -> LogLine {
-    "the server asked for a wait of {in_seconds(@asked)}, making over 15 minutes of refusals"
+    minutes = patience / 1m
+    "the server asked for a wait of {in_seconds(@asked)}, making over {minutes} minutes of refusals"
   }
 }
 
@@ -80,7 +98,7 @@ fn wait_out(asked: Duration, now: MonotonicTime) {
     Log.line("evidence-matrix: a server is busy, so a call will wait {in_seconds(wait)}")
   }
 
-  is_hopeless = reader_finished.wait_until(wait, () => Calls.is_hopeless())
+  is_hopeless = item_finished.wait_until(wait, () => Calls.is_hopeless())
   Calls.end_wait(now + wait)
   if is_hopeless { fail TooBusy { asked } }
 }

@@ -2,35 +2,55 @@
 import error
 import json { Json }
 import web
-import ./busy
+import ./busy { TooBusy }
 import ./records { Id }
+
+const max_response_mib = 16
 
 pub fn client(url: Url, take auth: web.Auth?) -> web.Client {
   web.Client { site: web.site(url), auth }
 }
 
-// Every call only reads, so one that fails can simply be made again. Waiting for a busy server is
-// part of one try.
+// Every call only reads, so one that goes wrong is simply made again, for up to four tries. But if
+// `try_once` itself fails, this fails at once in the same way.
+fn with_retries(
+  call: web.Request,
+  try_once: fn() -> web.SendResult fails TooBusy,
+) -> web.SendResult {
+  retry = web.Retry { max_attempts: 4, statuses: [429, 500, 502, 503, 504], retry_truncated: true }
+
+  // The library doesn't let a try fail. So the failure is kept here, and the library is told that
+  // the try was canceled, which it never repeats.
+  var too_busy: TooBusy? = none
+  sent = web.with_retries(call, retry, () => {
+    try_once() catch e {
+      too_busy = e
+      :canceled(none)
+    }
+  })
+
+  if too_busy is some(reason) { fail reason }
+  sent
+}
+
+// Returns a whole, successful response. Waiting for a busy server is part of one try.
 fn fetch(api: web.Client, path: Url) -> web.Response {
   // A server that we've given up on is never taken to have answered.
   claim if succeeds { busy.until_answered never failed }
   claim if succeeds { not result.truncated }
 
-  // Without `truncate_body`, a refusal whose body broke off would lose its Retry-After.
-  call = web.Request { timeout: 30s, decompress: true, truncate_body: true }
-  retry = web.Retry { statuses: [429, 500, 502, 503, 504], retry_truncated: true }
-  var too_busy: busy.TooBusy? = none
-  sent = web.with_retries(call, retry, () => {
-    busy.until_answered(() => api.send(path, call)) catch e {
-      too_busy = e
-      :canceled(none)  // A try can't fail, so this is what ends them.
-    }
-  })
+  call = web.Request {
+    timeout: 30s,
+    decompress: true,
+    max_body: max_response_mib << 20,
+    // Without this, a refusal whose body broke off would lose its Retry-After.
+    truncate_body: true,
+  }
 
-  if too_busy is some(reason) { fail reason }
+  sent = with_retries(call, () => busy.until_answered(() => api.send(path, call)))
   response = sent.require_success(call)
   if response.truncated {
-    fail error.other("the response was too large, at over 16 MiB")
+    fail error.other("the response was too large, at over {max_response_mib} MiB")
   }
 
   response

@@ -90,10 +90,11 @@ expect_satisfied(report("dated", 1, broken_and_then_dated), 1)
 assert len(called_at) == 6 and called_at[-1] >= reopens_at, called_at
 
 ended = report("refused", size, lambda call: send(call, 429, 901))
-assert ended.returncode == 3 and "901 seconds" in ended.stderr.splitlines()[-1], ended
+assert ended.returncode == 3, ended
+assert ended.stderr.endswith("a wait of 901 seconds, making over 15 minutes of refusals\n"), ended
 assert not os.path.exists("refused")
 
 # The start of a page that's too large is never taken for the page, even if it's valid.
 padded = b'{"total": 0, "items": []}'.ljust((16 << 20) + 1)
 ended = report("large", 1, lambda call: send(call, 200, body=padded))
-assert ended.returncode == 3 and "too large" in ended.stderr, ended
+assert ended.returncode == 3 and "too large, at over 16 MiB" in ended.stderr, ended
