@@ -1,78 +1,46 @@
 #!/usr/bin/env python3
 # Runs the built program on an edition that's both very deep and very wide. An argument sets how
 # deep and wide.
-import csv
 import html
-import json
-import os
 import pathlib
 import re
-import subprocess
-import sys
 
-size = int(sys.argv[1]) if len(sys.argv) > 1 else 10_000
-demo = pathlib.Path(__file__).resolve().parent.parent / "demo"
-
-
-def requirement(id, children=(), procedures=()):
-    text = f"{id} shall hold in all of the conditions that the unit meets."
-    return {"id": id, "revision": 2, "text": text, "children": children, "procedures": procedures}
-
-
-def run(number, procedure, requirement, outcome="passed", day=1):
-    return {
-        "id": f"T-{number}", "procedure": procedure, "requirement": requirement, "revision": 2,
-        "hardware": "CFG-B", "outcome": outcome, "finished_at": f"2024-01-{day:02}T00:00:00Z",
-    }
-
+from editions import approval, make_report, requirement, run, size, table
 
 # The last requirement of the chain has many passes, and then one failure on its last page.
-chain = [requirement(f"DEEP-{i}", [f"DEEP-{i + 1}"]) for i in range(size)]
+chain = [requirement(f"DEEP-{i}", children=[f"DEEP-{i + 1}"]) for i in range(size)]
 chain.append(requirement(f"DEEP-{size}", procedures=["TP-0"]))
-runs = [run(i, "TP-0", f"DEEP-{size}") for i in range(size)]
-runs.append(run(size, "TP-0", f"DEEP-{size}", "failed", day=2))
+runs = [run(i, f"DEEP-{size}", "passed") for i in range(size)]
+runs.append(run(size, f"DEEP-{size}", "failed", day=2))
 
 leaves = [requirement(f"LEAF-{i}", procedures=[f"TP-{i}"]) for i in range(size)]
-wide = [requirement("WIDE", [leaf["id"] for leaf in leaves])] + leaves
-runs += [run(5 * i + n, f"TP-{i}", f"LEAF-{i}") for i in range(size) for n in range(5)]
+wide = [requirement("WIDE", children=[leaf["id"] for leaf in leaves])] + leaves
+runs += [run(5 * i + n, f"LEAF-{i}", "passed", procedure=f"TP-{i}") for i in range(size) for n in range(5)]
 
 # No member of this circle has a test.
-circle = [requirement(f"ROUND-{i}", [f"ROUND-{(i + 1) % size}"]) for i in range(size)]
+circle = [requirement(f"ROUND-{i}", children=[f"ROUND-{(i + 1) % size}"]) for i in range(size)]
 
 # This passed against the wording that only the last of its many approvals covers.
-reworded = {**requirement("REWORDED", procedures=["TP-0"]), "revision": size + 2}
-runs.append(run(0, "TP-0", "REWORDED"))
-approvals = [
-    {"id": f"AP-{i}", "requirement": "REWORDED", "from_revision": i, "to_revision": size + 2, "approved_by": "Ines Roy"}
-    for i in reversed(range(2, size + 2))
-]
+reworded = requirement("REWORDED", procedures=["TP-0"], revision=size + 2)
+runs.append(run(0, "REWORDED", "passed"))
+approvals = [approval(f"AP-{i}", "REWORDED", from_revision=i, to_revision=size + 2) for i in reversed(range(2, size + 2))]
 
 # This failed many times on misspelled hardware, and has since passed only its older wording.
 retested = requirement("RETESTED", procedures=["TP-0"])
-runs += [{**run(i, "TP-0", "RETESTED", "failed"), "hardware": "cfg b"} for i in range(size)]
-runs += [{**run(size + i, "TP-0", "RETESTED", day=2), "revision": 1} for i in range(size)]
-approvals.append({**approvals[0], "id": "AP-1", "requirement": "RETESTED", "from_revision": 1, "to_revision": 2})
+runs += [run(i, "RETESTED", "failed", hardware="cfg b") for i in range(size)]
+runs += [run(size + i, "RETESTED", "passed", day=2, revision=1) for i in range(size)]
+approvals.append(approval("AP-1", "RETESTED", from_revision=1, to_revision=2))
 
-procedures = [{"id": f"TP-{i}", "title": "A test"} for i in range(size + 2)]
 requirements = chain + circle + [retested] + wide + [reworded]
-records = {"edition": "BIG", "requirements": requirements, "approvals": approvals, "procedures": procedures, "runs": runs}
-pathlib.Path("records.json").write_text(json.dumps(records))
-
-command = [os.environ["PROGRAM"], "BIG", "--hardware", "CFG-B", "--out", "report"]
-ended = subprocess.run([sys.executable, demo / "servers.py", "records.json", os.environ["PORT"], *command])
-assert ended.returncode == 1, ended.returncode
-
-
-def table(name):
-    with open(f"report/{name}.csv", encoding="utf-8-sig", newline="") as file:
-        return [row[:-2] for row in csv.reader(file)][1:]
+procedures = [f"TP-{i}" for i in range(size + 2)]
+exit_code = make_report(requirements, runs, approvals=approvals, procedures=procedures)
+assert exit_code == 1, exit_code
 
 
 def saved(name):
     return [row[:2] for row in table(name)]
 
 
-csv.field_size_limit(sys.maxsize)
 assert saved("evidence") == (
     [[r["id"], "not satisfied"] for r in chain + circle + [retested]]
     + [[r["id"], "satisfied"] for r in wide + [reworded]]
