@@ -34,8 +34,12 @@ fn brake_unit() -> FakeServers {
 with scenarios
 with Peers = brake_unit()
 
+// ## Running the command, and reading its report
+
 const command = "ED-7 --hardware CFG-B --out report"
 const with_credit = "{command} --similarity"
+const march = "2026-03-01T00:00:00Z"
+const since_march = "{command} --since {march}"
 
 fn with_servers(scene: fn()) {
   variables: [Str] = [
@@ -45,9 +49,13 @@ fn with_servers(scene: fn()) {
   scenarios.run(main, autostart: false, settings: variables, scene)
 }
 
+// Arguments that are accepted then get as far as a message about REQUIREMENTS_URL.
+fn without_servers(scene: fn()) { scenarios.run(main, autostart: false, scene) }
+
+fn saved_file(path: Str) -> Text { read_file(path) else panic("{path} wasn't saved") }
+
 fn saved_rows(name: Str) -> List<List<Text>> {
-  text = read_file("report/{name}.csv") else panic("{name} wasn't saved")
-  copy csv.rows(text, ',')[1..]
+  copy csv.rows(saved_file("report/{name}.csv"), ',')[1..]
 }
 
 // Returns the first two cells of each row of a saved table.
@@ -65,6 +73,112 @@ fn expect_refusal(arguments: Str, exit_code: Int, message: Str) {
   expect ended.exit_code == exit_code and ended.stdout.is_empty()
   expect read_file("report/evidence.csv") is none
 }
+
+fn expect_no_folder() {
+  expect not main_host().edit_disk(disk => disk.is_folder("report"))
+}
+
+// ## An edition with one requirement, R, which links one procedure, P
+
+// Returns run T1 for January 2026, T2 for February and so on.
+fn run_in(
+  month: Int,
+  outcome: Outcome,
+  revision: Revision? = 1,
+  hardware: Id = "CFG-B",
+  procedure: Id = "P",
+) -> Run {
+  date = time.Date.of(2026, month, 1) else panic("there's no such month")
+  finished_at = date.start_of_day()
+  Run { id: "T{month}", procedure, requirement: "R", revision, hardware, outcome, finished_at }
+}
+
+// Returns what the report says of the run that `run_in` makes from the same arguments.
+fn told(
+  month: Int,
+  outcome: Outcome,
+  revision: Revision? = 1,
+  hardware: Str = "CFG-B",
+  procedure: Str = "P",
+) -> Text {
+  wording = if revision is some(number) { "revision {number}" } else { "unrecorded wording" }
+  "run T{month} of {procedure} {outcome.name} at 2026-0{month}-01T00:00:00Z"
+    + " against {wording} on {hardware}"
+}
+
+fn statement(id: Id = "S1", from: Id = "CFG-A", to: Id = "CFG-B") -> Similarity {
+  samples.similarity(id, from, to, listing: ["R"])
+}
+
+// Each older revision of R is approved for this one.
+fn serve_one(revision: Revision, runs: List<Run>) {
+  Peers.requirements = [Requirement { ..requirement("R", procedures: ["P"]), revision }]
+  Peers.procedures = [Procedure { id: "P", title: "Bench" }]
+  Peers.runs = runs
+  Peers.approvals = []
+  for older in 1..revision {
+    Peers.approvals.push(Approval { ..approval(older, revision), id: "A{older}", requirement: "R" })
+  }
+}
+
+// Runs the command on that edition, and checks all that it prints and every table. Any `--since`
+// has to be for the start of March.
+fn expect_report_on_one(
+  arguments: Str,
+  evidence: Str = "",
+  gaps: [(Str, Str)] = [],
+  credit_line: Str = "",
+) {
+  takes_credit = arguments.contains("--similarity")
+  (status, satisfied, by_similarity, exit_code) = if not gaps.is_empty() {
+    ("not satisfied", 0, 0, 1)
+  } else if credit_line.is_empty() {
+    ("satisfied", 1, 0, 0)
+  } else {
+    ("satisfied by similarity", 1, 1, 0)
+  }
+
+  since = if arguments.contains("--since") { " since {march}" } else { "" }
+  credit = if takes_credit { " ({by_similarity} by similarity)" } else { "" }
+  stdout = "Edition ED-7 on CFG-B{since}: {satisfied} of 1 satisfied{credit},"
+    + " {gaps.size.with_noun("gap", "gaps")}, 0 unlinked tests.\n"
+
+  with_servers(() => {
+    expect run_command(arguments) == CommandResult { exit_code, stdout }
+
+    revision = "{Peers.requirements[0].revision}"
+    expect saved_rows("evidence")
+      == [["R", status, revision, "R shall hold.", "", evidence, "ED-7", "CFG-B"]]
+
+    lines: List<List<Text>> = gaps.map(((kind, detail)) => ["R", kind, detail, "ED-7", "CFG-B"])
+    expect saved_rows("gaps") == lines
+    expect saved_rows("unlinked-tests").is_empty()
+    expect read_file("report/similarities.csv")
+      == if takes_credit { some(credit_heading + credit_line) } else { none }
+  })
+}
+
+const credit_heading =
+  "\u{feff}Requirement,Procedure,Run,Tested on,Statement,Approved by,Edition,Hardware\r\n"
+
+fn expect_gap(kind: Str, detail: Str, arguments: Str = command) {
+  expect_report_on_one(arguments, gaps: [(kind, detail)])
+}
+
+fn expect_evidence(evidence: Str, arguments: Str = command) {
+  expect_report_on_one(arguments, evidence)
+}
+
+// Expects R to rest on a pass in this month, on CFG-A under S1.
+fn expect_credit(month: Int, arguments: Str = with_credit, approval_note: Str = "") {
+  expect_report_on_one(
+    arguments,
+    "{told(month, :passed, hardware: "CFG-A")}{approval_note}, credited by Engineering in S1",
+    credit_line: "R,P,T{month},CFG-A,S1,Engineering,ED-7,CFG-B\r\n",
+  )
+}
+
+// ## Whole reports
 
 test "a report with gaps is saved, and exits with 1" {
   with_servers(() => {
@@ -92,7 +206,7 @@ test "every approval is used, and a later one brings in a failure" {
   Peers.runs.push(samples.run(:failed, 2, revision: 1))
   with_servers(() => {
     expect run_command("ED-7 --hardware CFG-B --out before").stdout.contains("1 of 3 satisfied")
-    expect (read_file("before/evidence.csv") else "").contains("approved by Ines Roy in AP-2")
+    expect saved_file("before/evidence.csv").contains("approved by Ines Roy in AP-2")
 
     Peers.approvals.push(Approval { ..approval(1, 3), id: "AP-3" })
     expect run_command(command).exit_code == 1
@@ -120,7 +234,7 @@ test "a pass that finished while the servers were being read counts" {
     expect_right_report()
 
     // The page gives the same time that the runs were judged by.
-    html = read_file("report/report.html") else panic("the page wasn't saved")
+    html = saved_file("report/report.html")
     (_, some(rest)) = html.cut_text("Made at ") else panic("the page has no time")
     made_at = time.parse(rest.cut_text(".</p>").0) else panic("the page's time is invalid")
     expect Clock.now() - 1s <= made_at <= Clock.now()
@@ -145,7 +259,7 @@ test "what's saved from the servers' records agrees with the model" (
     if world.entries.is_empty() { return expect_refusal(arguments, 2, "has no requirements") }
 
     expect run_command(arguments).exit_code == if world.has_gaps() { 1 } else { 0 }
-    world.expect_tables(now, name => read_file("report/{name}") else panic("{name} wasn't saved"))
+    world.expect_tables(now, name => saved_file("report/{name}"))
   })
 }
 
@@ -185,9 +299,9 @@ test "a token isn't sent in the clear" {
 
 test "each server gets its own token" {
   with_servers(() => {
-    since = checkpoint()
+    from_here = checkpoint()
     _ = run_command("REQUIREMENTS_TOKEN=for-requirements TESTS_TOKEN=for-tests {command}")
-    expect since.outgoing_calls("GET")
+    expect from_here.outgoing_calls("GET")
       .all(call => call.header("authorization") == "Bearer for-{call.peer}")
     expect_right_report()
   })
@@ -213,13 +327,13 @@ test "the chosen hardware may have a space or a dash in it, but none that can't 
     ("CFG-\u{2801}", "REQUIREMENTS_URL"),
     ("CFG-B ", "padded"),
   )
-  scenarios.run(main, autostart: false, () => {
+  without_servers(() => {
     expect_refusal("ED --hardware '{hardware}' --out report", 2, message)
   })
 }
 
 test "the edition's name can't have an empty Braille cell" {
-  scenarios.run(main, autostart: false, () => {
+  without_servers(() => {
     expect_refusal("E\u{2800}D --hardware CFG-B --out report", 2, "invisible")
   })
 }
@@ -339,102 +453,53 @@ test "two runs at once never mix their files" {
     expect (ours.exit_code == 1) != (theirs.exit_code == 1)
     hardware = if ours.exit_code == 1 { "CFG-B" } else { "CFG-C" }
     for name in ["evidence", "gaps", "unlinked-tests"] {
-      text = read_file("report/{name}.csv") else panic("{name} wasn't saved")
+      text = saved_file("report/{name}.csv")
       expect csv.rows(text, ',')[1].last() == hardware
     }
   })
 }
 
-// ## An edition with one requirement, R, which links one procedure, P
-
-// Returns run T1 for January 2026, T2 for February and so on.
-fn run_in(month: Int, outcome: Outcome, revision: Revision? = 1, hardware: Id = "CFG-B") -> Run {
-  date = time.Date.of(2026, month, 1) else panic("there's no such month")
-  finished_at = date.start_of_day()
-  Run { id: "T{month}", procedure: "P", requirement: "R", revision, hardware, outcome, finished_at }
-}
-
-// Each older revision of R is approved for this one.
-fn serve_one(revision: Revision, runs: List<Run>) {
-  Peers.requirements = [Requirement { ..requirement("R", procedures: ["P"]), revision }]
-  Peers.procedures = [Procedure { id: "P", title: "Bench" }]
-  Peers.runs = runs
-  Peers.approvals = []
-  for older in 1..revision {
-    Peers.approvals.push(Approval { ..approval(older, revision), id: "A{older}", requirement: "R" })
-  }
-}
-
-fn expect_satisfied(evidence: Str) {
-  with_servers(() => {
-    stdout = "Edition ED-7 on CFG-B: 1 of 1 satisfied, 0 gaps, 0 unlinked tests.\n"
-    expect run_command(command) == CommandResult { stdout }
-    expect saved_rows("evidence")[0][5] == evidence
-  })
-}
-
-fn expect_failed(detail: Str) {
-  with_servers(() => {
-    stdout = "Edition ED-7 on CFG-B: 0 of 1 satisfied, 1 gap, 0 unlinked tests.\n"
-    expect run_command(command) == CommandResult { exit_code: 1, stdout }
-    expect saved_rows("evidence")[0][5].is_empty()
-    expect saved_rows("gaps") == [["R", "failed", detail, "ED-7", "CFG-B"]]
-  })
-}
+// ## Failures, and what clears them
 
 test "a failure on misspelled hardware overrides a pass, and is shown as it was spelled" {
   hardware: Id = each("cfg-b", "CFG B", "CFG_B", "CFGB", "CFG\u{2013}B")
   serve_one(1, [run_in(1, :passed), run_in(2, :failed, hardware: hardware)])
-  expect_failed(
-    "run T2 of P failed at 2026-02-01T00:00:00Z against revision 1 on {hardware},"
-      + " and no later pass of P counts"
-  )
+  expect_gap("failed", "{told(2, :failed, hardware: hardware)}, and no later pass of P counts")
 }
 
 test "a failure on any other name is set aside" {
   hardware: Id = each("CFG-A", "CFG-B2", "CFG.B", "unknown")
   serve_one(1, [run_in(1, :passed), run_in(2, :failed, hardware: hardware)])
-  expect_satisfied("run T1 of P passed at 2026-01-01T00:00:00Z against revision 1 on CFG-B")
+  expect_evidence(told(1, :passed))
 }
 
 test "a failure on misspelled hardware is cleared only by a pass on the exact name" {
   retest = run_in(3, :passed, hardware: each("CFG-B", "cfg-b"))
   serve_one(1, [run_in(1, :passed), run_in(2, :failed, hardware: "cfg-b"), retest])
   if retest.hardware == "CFG-B" {
-    expect_satisfied("run T3 of P passed at 2026-03-01T00:00:00Z against revision 1 on CFG-B")
+    expect_evidence(told(3, :passed))
   } else {
-    expect_failed(
-      "run T2 of P failed at 2026-02-01T00:00:00Z against revision 1 on cfg-b,"
-        + " and no later pass of P counts"
-    )
+    expect_gap("failed", "{told(2, :failed, hardware: "cfg-b")}, and no later pass of P counts")
   }
 }
 
 test "a pass against older wording doesn't clear a failure, and the gap names both" {
-  (revision, wording) = each((some(2), "revision 2"), (none, "unrecorded wording"))
+  revision: Revision? = each(some(2), none)
   serve_one(2, [run_in(1, :failed, revision), run_in(2, :passed, 1)])
-  expect_failed(
-    "run T1 of P failed at 2026-01-01T00:00:00Z against {wording} on CFG-B,"
-      + " and run T2 of P passed at 2026-02-01T00:00:00Z against revision 1 on CFG-B,"
-      + " but that's older wording"
+  expect_gap(
+    "failed",
+    "{told(1, :failed, revision)}, and {told(2, :passed)}, but that's older wording",
   )
 }
 
 test "an approved pass clears a failure against the same wording" {
   serve_one(2, [run_in(1, :failed, 1), run_in(2, :passed, 1)])
-  expect_satisfied(
-    "run T2 of P passed at 2026-02-01T00:00:00Z against revision 1 on CFG-B,"
-      + " approved by Ines Roy in A1"
-  )
+  expect_evidence("{told(2, :passed)}, approved by Ines Roy in A1")
 }
 
 test "a failure stays open when a later one against older wording is cleared" {
   serve_one(3, [run_in(1, :failed, 2), run_in(2, :failed, 1), run_in(3, :passed, 1)])
-  expect_failed(
-    "run T1 of P failed at 2026-01-01T00:00:00Z against revision 2 on CFG-B,"
-      + " and run T3 of P passed at 2026-03-01T00:00:00Z against revision 1 on CFG-B,"
-      + " but that's older wording"
-  )
+  expect_gap("failed", "{told(1, :failed, 2)}, and {told(3, :passed)}, but that's older wording")
 }
 
 test "a pass against the newest wording that failed clears every failure" {
@@ -444,20 +509,17 @@ test "a pass against the newest wording that failed clears every failure" {
     run_in(3, :passed, 1),
     run_in(4, :passed, 2),
   ])
-  expect_satisfied(
-    "run T4 of P passed at 2026-04-01T00:00:00Z against revision 2 on CFG-B,"
-      + " approved by Ines Roy in A2"
-  )
+  expect_evidence("{told(4, :passed, 2)}, approved by Ines Roy in A2")
 }
 
 test "a server that ignores the offset is asked twice, and not for ever" {
   serve_one(1, [run_in(1, :passed)])
   Peers.endless_list = "runs"
   with_servers(() => {
-    since = checkpoint()
+    from_here = checkpoint()
     expect_refusal(command, 3, `"T1" is listed twice`)
-    expect since.outgoing_calls("GET /runs").size == 2
-    expect not main_host().edit_disk(disk => disk.is_folder("report"))
+    expect from_here.outgoing_calls("GET /runs").size == 2
+    expect_no_folder()
   })
 }
 
@@ -471,17 +533,13 @@ test "each of the four lists stops at the page that repeats an id" {
   serve_one(2, [run_in(1, :passed), run_in(2, :passed)])
   Peers.endless_list = list
   with_servers(() => {
-    since = checkpoint()
+    from_here = checkpoint()
     expect_refusal(command, 3, "\"{id}\" is listed twice")
-    expect since.outgoing_calls("GET {path}").size == 2
+    expect from_here.outgoing_calls("GET {path}").size == 2
   })
 }
 
 // ## The same edition, with similarity statements
-
-fn statement(id: Id = "S1", from: Id = "CFG-A", to: Id = "CFG-B") -> Similarity {
-  samples.similarity(id, from, to, listing: ["R"])
-}
 
 test "--similarity goes anywhere, takes no value and excuses no other mistake" {
   (arguments, message) = each(
@@ -490,11 +548,11 @@ test "--similarity goes anywhere, takes no value and excuses no other mistake" {
     ("ED --similarity --out report", "--hardware"),
     ("ED --hardware CFG-B --similarity=yes --out report", "--similarity"),
   )
-  scenarios.run(main, autostart: false, () => expect_refusal(arguments, 2, message))
+  without_servers(() => expect_refusal(arguments, 2, message))
 }
 
 test "an earlier table of statements is never replaced" {
-  scenarios.run(main, autostart: false, () => {
+  without_servers(() => {
     write_file("report/similarities.csv", "kept\n")
     expect_refusal("ED --hardware CFG-B --out report --similarity", 2, "exists")
     expect read_file("report/similarities.csv") == "kept\n"
@@ -516,11 +574,11 @@ test "statements that can't be read stop the report, but only with the option" {
   with_servers(() => {
     set_peer_behavior("requirements", behavior)
     expect_refusal(with_credit, 3, message)
-    expect not main_host().edit_disk(disk => disk.is_folder("report"))
+    expect_no_folder()
 
-    since = checkpoint()
+    from_here = checkpoint()
     expect run_command(command).exit_code == 0
-    expect since.outgoing_calls("GET {path}").is_empty()
+    expect from_here.outgoing_calls("GET {path}").is_empty()
   })
 }
 
@@ -530,27 +588,9 @@ test "several pages of statements are read twice, and an endless list stops at i
   (endless_list, exit_code, calls) = each((none, 0, 4), (some("similarities"), 3, 2))
   Peers.endless_list = endless_list.map(name => copy name)
   with_servers(() => {
-    since = checkpoint()
+    from_here = checkpoint()
     expect run_command(with_credit).exit_code == exit_code
-    expect since.outgoing_calls("GET /editions/ED-7/similarities").size == calls
-  })
-}
-
-// Returns what the report says of `run_in(month, outcome, hardware: hardware)`.
-fn told(month: Int, outcome: Outcome, hardware: Str) -> Text {
-  "run T{month} of P {outcome.name} at 2026-0{month}-01T00:00:00Z against revision 1 on {hardware}"
-}
-
-const credit_heading =
-  "\u{feff}Requirement,Procedure,Run,Tested on,Statement,Approved by,Edition,Hardware\r\n"
-
-fn expect_only_gap(kind: Str, detail: Str) {
-  with_servers(() => {
-    stdout = "Edition ED-7 on CFG-B: 0 of 1 satisfied (0 by similarity), 1 gap, 0 unlinked tests.\n"
-    expect run_command(with_credit) == CommandResult { exit_code: 1, stdout }
-    expect saved_rows("evidence")[0][5].is_empty()
-    expect saved_rows("gaps") == [["R", kind, detail, "ED-7", "CFG-B"]]
-    expect read_file("report/similarities.csv") == credit_heading
+    expect from_here.outgoing_calls("GET /editions/ED-7/similarities").size == calls
   })
 }
 
@@ -558,9 +598,10 @@ test "a failure on credited hardware overrides a pass on the chosen one, and nam
   hardware: Id = each("CFG-A", "cfg a")
   serve_one(1, [run_in(1, :passed), run_in(2, :failed, hardware: hardware)])
   Peers.similarities = [statement()]
-  expect_only_gap(
+  expect_gap(
     "failed",
-    "{told(2, :failed, hardware)}, which applies under S1, and no later pass of P counts",
+    "{told(2, :failed, hardware: hardware)}, which applies under S1, and no later pass of P counts",
+    with_credit,
   )
 }
 
@@ -575,9 +616,10 @@ test "a statement credits only its exact hardware, one step towards exactly the 
   (hardware, similarities) = each(near_misses)
   serve_one(1, [run_in(1, :passed, hardware: hardware)])
   Peers.similarities = similarities
-  expect_only_gap(
+  expect_gap(
     "wrong hardware",
-    "{told(1, :passed, hardware)}, but that isn't the hardware being certified",
+    "{told(1, :passed, hardware: hardware)}, but that isn't the hardware being certified",
+    with_credit,
   )
 }
 
@@ -585,9 +627,11 @@ test "a credited pass against older wording is outdated without an approval" {
   serve_one(2, [run_in(1, :passed, hardware: "CFG-A")])
   Peers.approvals = []
   Peers.similarities = [statement()]
-  expect_only_gap(
+  expect_gap(
     "outdated",
-    "{told(1, :passed, "CFG-A")}, but no approval carries that wording over to this edition",
+    "{told(1, :passed, hardware: "CFG-A")},"
+      + " but no approval carries that wording over to this edition",
+    with_credit,
   )
 }
 
@@ -596,44 +640,23 @@ test "a credited pass doesn't clear a failure on the chosen hardware, or on none
   failure = Run { ..run_in(1, :failed), hardware: hardware.map(name => copy name) }
   serve_one(1, [failure, run_in(2, :passed, hardware: "CFG-A")])
   Peers.similarities = [statement()]
-  expect_only_gap(
+  expect_gap(
     "failed",
-    "{told(1, :failed, shown)}, and {told(2, :passed, "CFG-A")}, but that's other hardware",
+    "{told(1, :failed, hardware: shown)},"
+      + " and {told(2, :passed, hardware: "CFG-A")}, but that's other hardware",
+    with_credit,
   )
 }
 
 test "a pass on one credited build doesn't clear a failure on another" {
   serve_one(1, [run_in(1, :failed, hardware: "CFG-X"), run_in(2, :passed, hardware: "CFG-A")])
   Peers.similarities = [statement(), statement("S2", from: "CFG-X")]
-  expect_only_gap(
+  expect_gap(
     "failed",
-    "{told(1, :failed, "CFG-X")}, which applies under S2,"
-      + " and {told(2, :passed, "CFG-A")}, but that's other hardware",
+    "{told(1, :failed, hardware: "CFG-X")}, which applies under S2,"
+      + " and {told(2, :passed, hardware: "CFG-A")}, but that's other hardware",
+    with_credit,
   )
-}
-
-fn expect_only_evidence(status: Str, citation: Str, credit_lines: List<Text>) {
-  with_servers(() => {
-    stdout = "Edition ED-7 on CFG-B: 1 of 1 satisfied ({credit_lines.size} by similarity),"
-      + " 0 gaps, 0 unlinked tests.\n"
-    expect run_command(with_credit) == CommandResult { stdout }
-    expect saved("evidence") == ["R: {status}"]
-    expect saved_rows("evidence")[0][5] == citation
-    expect read_file("report/similarities.csv") == credit_heading + credit_lines.join("")
-  })
-}
-
-// Expects R to rest on a pass in this month, on CFG-A under S1.
-fn expect_credit(month: Int, approval_note: Str = "") {
-  expect_only_evidence(
-    "satisfied by similarity",
-    "{told(month, :passed, "CFG-A")}{approval_note}, credited by Engineering in S1",
-    ["R,P,T{month},CFG-A,S1,Engineering,ED-7,CFG-B\r\n"],
-  )
-}
-
-fn expect_no_credit(month: Int) {
-  expect_only_evidence("satisfied", told(month, :passed, "CFG-B"), [])
 }
 
 test "a pass on credited hardware is cited with the first statement that credits it" {
@@ -652,16 +675,14 @@ test "without the option, a statement credits nothing" {
     expect saved("gaps") == ["R: wrong hardware"]
     expect main_host().edit_disk(disk => disk.files.count((name, _) => name.contains("report/")))
       == 4
-    expect not (read_file("report/report.html") else panic("the page wasn't saved")).contains(
-      "Credit"
-    )
+    expect not saved_file("report/report.html").contains("Credit")
   })
 }
 
 test "a credited pass against older wording is cited with both its approval and its statement" {
   serve_one(2, [run_in(1, :passed, hardware: "CFG-A")])
   Peers.similarities = [statement()]
-  expect_credit(1, ", approved by Ines Roy in A1")
+  expect_credit(1, approval_note: ", approved by Ines Roy in A1")
 }
 
 test "a credited pass clears its own build's failure, and another build's needs a statement to apply" {
@@ -674,14 +695,18 @@ test "a credited pass clears its own build's failure, and another build's needs 
 test "a later credited pass doesn't displace one on the chosen hardware" {
   serve_one(1, [run_in(1, :passed), run_in(2, :passed, hardware: "CFG-A")])
   Peers.similarities = [statement()]
-  expect_no_credit(1)
+  expect_evidence(told(1, :passed), with_credit)
 }
 
 test "after a failure on credited hardware, the retest is cited" {
   retest = run_in(3, :passed, hardware: each("CFG-A", "CFG-B"))
   serve_one(1, [run_in(1, :passed), run_in(2, :failed, hardware: "CFG-A"), retest])
   Peers.similarities = [statement()]
-  if retest.hardware == "CFG-A" { expect_credit(3) } else { expect_no_credit(3) }
+  if retest.hardware == "CFG-A" {
+    expect_credit(3)
+  } else {
+    expect_evidence(told(3, :passed), with_credit)
+  }
 }
 
 test "the status of similarity reaches every ancestor, but a statement doesn't reach children" {
@@ -708,9 +733,6 @@ test "the status of similarity reaches every ancestor, but a statement doesn't r
 
 // ## The same edition, with formal testing from March
 
-const march = "2026-03-01T00:00:00Z"
-const since_march = "{command} --since {march}"
-
 test "--since goes anywhere, and takes a whole time in any zone, even in the future" {
   (arguments, message) = each(
     ("ED --hardware CFG-B --since 2026-03-01T00:00:00Z --out report", "REQUIREMENTS_URL"),
@@ -726,7 +748,7 @@ test "--since goes anywhere, and takes a whole time in any zone, even in the fut
     ("ED --hardware CFG-B --since '' --out report", "--since"),
     ("ED --hardware CFG-B --since --out report", "--since"),
   )
-  scenarios.run(main, autostart: false, () => expect_refusal(arguments, 2, message))
+  without_servers(() => expect_refusal(arguments, 2, message))
 }
 
 test "the summary, the page and a missing gap give the time in UTC" {
@@ -740,7 +762,7 @@ test "the summary, the page and a missing gap give the time in UTC" {
     summary = "Edition ED-7 on CFG-B since {shown}: 0 of 1 satisfied, 1 gap, 0 unlinked tests."
     expect run_command("{command} --since {given}")
       == CommandResult { exit_code: 1, stdout: "{summary}\n" }
-    expect (read_file("report/report.html") else panic("the page wasn't saved")).contains(summary)
+    expect saved_file("report/report.html").contains(summary)
 
     detail = "P has no pass on record for this requirement since {shown}"
     expect saved_rows("gaps") == [["R", "missing", detail, "ED-7", "CFG-B"]]
@@ -761,7 +783,7 @@ test "--since takes just the spellings that a run's finishing time may have" {
   record = json.encode(run_in(3, :passed)).replace("2026-03-01T00:00:00.000Z", spelling)
   expect record.contains(spelling)
   is_time = (json.decode_strict<Run>(record).id == "T3") catch _ { false }
-  scenarios.run(main, autostart: false, () => {
+  without_servers(() => {
     message = if is_time { "REQUIREMENTS_URL" } else { "--since" }
     expect_refusal("{command} --since '{spelling}'", 2, message)
   })
@@ -777,42 +799,14 @@ test "an invalid dry run still stops the report" {
   })
 }
 
-fn expect_gap_since_march(
-  arguments: Str = since_march,
-  kind: Str = "missing",
-  detail: Str = "P has no pass on record for this requirement since 2026-03-01T00:00:00Z",
-) {
-  takes_credit = arguments.contains("--similarity")
-  credit = if takes_credit { " (0 by similarity)" } else { "" }
-  with_servers(() => {
-    stdout =
-      "Edition ED-7 on CFG-B since {march}: 0 of 1 satisfied{credit}, 1 gap, 0 unlinked tests.\n"
-    expect run_command(arguments) == CommandResult { exit_code: 1, stdout }
-    expect saved("evidence") == ["R: not satisfied"] and saved_rows("evidence")[0][5].is_empty()
-    expect saved_rows("gaps") == [["R", kind, detail, "ED-7", "CFG-B"]]
-    if takes_credit {
-      expect read_file("report/similarities.csv") == credit_heading
-    }
-  })
-}
-
-fn expect_pass_since_march(month: Int, arguments: Str = since_march) {
-  with_servers(() => {
-    stdout = "Edition ED-7 on CFG-B since {march}: 1 of 1 satisfied, 0 gaps, 0 unlinked tests.\n"
-    expect run_command(arguments) == CommandResult { stdout }
-    expect saved_rows("evidence") == [
-      ["R", "satisfied", "1", "R shall hold.", "", told(month, :passed, "CFG-B"), "ED-7", "CFG-B"],
-    ]
-    expect saved_rows("gaps").is_empty() and saved_rows("unlinked-tests").is_empty()
-  })
-}
+const no_pass_since_march = "P has no pass on record for this requirement since {march}"
 
 test "a dry run's pass leaves its procedure missing, but only with the option" {
   serve_one(1, [run_in(1, :passed)])
   if each(true, false) {
-    expect_gap_since_march()
+    expect_gap("missing", no_pass_since_march, since_march)
   } else {
-    expect_satisfied(told(1, :passed, "CFG-B"))
+    expect_evidence(told(1, :passed))
   }
 }
 
@@ -822,23 +816,28 @@ test "a pass at the very time is formal, and one just before it isn't" {
   pass = run_in(3, :passed)
   serve_one(1, [Run { ..pass, finished_at: pass.finished_at - early }])
   if early == 0s {
-    expect_pass_since_march(3, arguments)
+    expect_evidence(told(3, :passed), arguments)
   } else {
-    expect_gap_since_march(arguments)
+    expect_gap("missing", no_pass_since_march, arguments)
   }
 }
 
 test "after a dry run's failure, a formal pass is cited and a dry one isn't" {
   month = each(2, 4)
   serve_one(1, [run_in(1, :failed), run_in(month, :passed)])
-  if month == 4 { expect_pass_since_march(4) } else { expect_gap_since_march() }
+  if month == 4 {
+    expect_evidence(told(4, :passed), since_march)
+  } else {
+    expect_gap("missing", no_pass_since_march, since_march)
+  }
 }
 
 test "a gap cites a formal pass on other hardware, and not a dry run that came nearer" {
   serve_one(1, [run_in(1, :passed), run_in(4, :passed, hardware: "CFG-A")])
-  expect_gap_since_march(
-    kind: "wrong hardware",
-    detail: "{told(4, :passed, "CFG-A")}, but that isn't the hardware being certified",
+  expect_gap(
+    "wrong hardware",
+    "{told(4, :passed, hardware: "CFG-A")}, but that isn't the hardware being certified",
+    since_march,
   )
 }
 
@@ -846,72 +845,55 @@ test "credit is taken for a formal pass, and not for a dry one" {
   month = each(2, 4)
   serve_one(1, [run_in(1, :passed), run_in(month, :passed, hardware: "CFG-A")])
   Peers.similarities = [statement()]
-  if month == 2 { return expect_gap_since_march("{since_march} --similarity") }
-
-  with_servers(() => {
-    stdout = "Edition ED-7 on CFG-B since {march}: 1 of 1 satisfied (1 by similarity),"
-      + " 0 gaps, 0 unlinked tests.\n"
-    expect run_command("{since_march} --similarity") == CommandResult { stdout }
-    expect saved("evidence") == ["R: satisfied by similarity"]
-    expect saved_rows("evidence")[0][5]
-      == "{told(4, :passed, "CFG-A")}, credited by Engineering in S1"
-    expect read_file("report/similarities.csv")
-      == credit_heading + "R,P,T4,CFG-A,S1,Engineering,ED-7,CFG-B\r\n"
-  })
+  arguments = "{since_march} --similarity"
+  if month == 4 {
+    expect_credit(4, arguments)
+  } else {
+    expect_gap("missing", no_pass_since_march, arguments)
+  }
 }
 
 test "a dry run's failure is left out where that signs nothing off" {
-  serve_one(1, [Run { ..run_in(1, :failed), procedure: each("P", "Q") }])
-  expect_gap_since_march()
+  serve_one(1, [run_in(1, :failed, procedure: each("P", "Q"))])
+  expect_gap("missing", no_pass_since_march, since_march)
 }
 
 const dry_run_note = "; the failure was in a dry run, but still has to be cleared"
 
 test "a formal pass against older wording doesn't clear a dry run's failure" {
   serve_one(2, [run_in(1, :failed, 2), run_in(4, :passed, 1)])
-  expect_gap_since_march(
-    kind: "failed",
-    detail: "run T1 of P failed at 2026-01-01T00:00:00Z against revision 2 on CFG-B,"
-      + " and {told(4, :passed, "CFG-B")}, but that's older wording{dry_run_note}",
+  expect_gap(
+    "failed",
+    "{told(1, :failed, 2)}, and {told(4, :passed)}, but that's older wording{dry_run_note}",
+    since_march,
   )
 }
 
 test "a formal pass on credited hardware doesn't clear a dry run's failure on the chosen one" {
   serve_one(1, [run_in(1, :failed), run_in(4, :passed, hardware: "CFG-A")])
   Peers.similarities = [statement()]
-  expect_gap_since_march(
-    "{since_march} --similarity",
+  expect_gap(
     "failed",
-    "{told(1, :failed, "CFG-B")}, and {told(4, :passed, "CFG-A")},"
-      + " but that's other hardware{dry_run_note}",
+    "{told(1, :failed)},"
+      + " and {told(4, :passed, hardware: "CFG-A")}, but that's other hardware{dry_run_note}",
+    "{since_march} --similarity",
   )
 }
 
 test "an unlinked procedure's dry failure stands until it's cleared, even in a dry run" {
-  serve_one(1, [Run { ..run_in(1, :failed), procedure: "Q" }, run_in(4, :passed)])
+  serve_one(1, [run_in(1, :failed, procedure: "Q"), run_in(4, :passed)])
   if each(true, false) {
-    Peers.runs.push(Run { ..run_in(2, :passed), procedure: "Q" })
-    return expect_pass_since_march(4)
+    Peers.runs.push(run_in(2, :passed, procedure: "Q"))
+    return expect_evidence(told(4, :passed), since_march)
   }
 
-  with_servers(() => {
-    expect run_command(since_march).exit_code == 1
-    detail = "run T1 of Q failed at 2026-01-01T00:00:00Z against revision 1 on CFG-B,"
-      + " and no later pass of Q counts{dry_run_note}"
-    expect saved_rows("gaps") == [["R", "failed", detail, "ED-7", "CFG-B"]]
-  })
+  detail = "{told(1, :failed, procedure: "Q")}, and no later pass of Q counts{dry_run_note}"
+  expect_report_on_one(since_march, evidence: told(4, :passed), gaps: [("failed", detail)])
 }
 
 // ## The same edition, with placeholder dates
 
 fn moment(text: Str) -> Moment { time.parse(text) else panic("{text} isn't a time") }
-
-fn expect_no_folder() {
-  expect not main_host().edit_disk(disk => disk.is_folder("report"))
-}
-
-// P has passed in April, in run T4. This is its other run.
-fn serve_with(other: Run) { serve_one(1, [run_in(4, :passed), other]) }
 
 test "a pass or failure dated before 1971 stops the report, on any hardware and with any options" {
   finished_at = moment(
@@ -929,7 +911,7 @@ test "a pass or failure dated before 1971 stops the report, on any hardware and 
     (run_in(2, :failed), with_credit),
     (run_in(2, :failed), since_march),
   )
-  serve_with(Run { ..run, finished_at })
+  serve_one(1, [run_in(4, :passed), Run { ..run, finished_at }])
   with_servers(() => {
     expect_refusal(arguments, 3, "can't read the runs of R: run T2 is dated before 1971")
     expect_no_folder()
@@ -937,14 +919,13 @@ test "a pass or failure dated before 1971 stops the report, on any hardware and 
 }
 
 test "a voided run may have a placeholder date, and the first instant of 1971 isn't one" {
-  serve_with(
-    each(
-      Run { ..run_in(2, :voided), finished_at: moment("1970-01-01T00:00:00Z") },
-      Run { ..run_in(2, :voided), finished_at: moment("0001-01-01T00:00:00Z") },
-      Run { ..run_in(2, :failed), finished_at: moment("1971-01-01T00:00:00Z") },
-    )
+  dated = each(
+    Run { ..run_in(2, :voided), finished_at: moment("1970-01-01T00:00:00Z") },
+    Run { ..run_in(2, :voided), finished_at: moment("0001-01-01T00:00:00Z") },
+    Run { ..run_in(2, :failed), finished_at: moment("1971-01-01T00:00:00Z") },
   )
-  expect_satisfied(told(4, :passed, "CFG-B"))
+  serve_one(1, [run_in(4, :passed), dated])
+  expect_evidence(told(4, :passed))
 }
 
 test "--since may be before 1971" {
@@ -1073,7 +1054,7 @@ fn Throttle.limit(self) -> RateLimit {
 // Returns the report's files, without the time at which it was made.
 fn files_in(folder: Str) -> List<Text> {
   ["evidence.csv", "gaps.csv", "unlinked-tests.csv", "report.html"].map(name => {
-    text = read_file("{folder}/{name}") else panic("{name} wasn't saved")
+    text = saved_file("{folder}/{name}")
     text.lines().filter(line => not line.contains("Made at ")).join("\n")
   })
 }
