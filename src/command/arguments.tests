@@ -1,14 +1,45 @@
 // The command line and the settings.
 import json
-import server/scenarios { Peers, checkpoint, run_command }
+import server/scenarios { CommandResult, Peers, checkpoint, run_command }
 import ../main {
-  brake_unit, command, expect_refusal, expect_right_report, run_in, serve_one, with_servers,
-  without_servers,
+  brake_unit, command, expect_evidence, expect_refusal, expect_right_report, run_in, serve_one,
+  since_march, told, with_servers, without_servers,
 }
 import ../records { Run }
 
 with scenarios
 with Peers = brake_unit()
+
+test "--help gives every option and setting" {
+  stdout = """
+    usage: evidence-matrix [options] EDITION
+    Shows the test evidence for each requirement in a frozen edition, and what's lacking.
+    REQUIREMENTS_URL and TESTS_URL say where the two servers are. If they need bearer tokens, set
+    REQUIREMENTS_TOKEN and TESTS_TOKEN.
+      EDITION                   the frozen edition of the requirements
+      --hardware CONFIGURATION  the hardware configuration that's being certified (required)
+      --similarity              take credit for tests on other hardware, under similarity statements
+      --since TIME              when formal testing began, in RFC 3339. Earlier runs are dry runs
+      --out FOLDER              a new folder for the report (required)
+      -h, --help
+
+    """
+  without_servers(() => { expect run_command("--help") == CommandResult { stdout } })
+}
+
+test "a missing or unknown argument is named" {
+  (arguments, message) = each(
+    ("ED --hardware CFG-B", "--out"),
+    ("--hardware CFG-B --out report", "EDITION"),
+    ("ED --hardware CFG-B --out report --verbose", "--verbose"),
+  )
+  without_servers(() => expect_refusal(arguments, 2, message))
+}
+
+test "if --hardware or --since is given twice, the last wins" {
+  serve_one(1, [run_in(4, :passed)])
+  expect_evidence(told(4, :passed), "--hardware CFG-A --since 2026-05-01T00:00:00Z {since_march}")
+}
 
 test "a mistake in the request exits with 2" {
   with_servers(() => {
@@ -58,6 +89,7 @@ test "--since goes anywhere, and takes a whole time in any zone, even in the fut
       "--since 2099-03-01T02:00:00+02:00 ED --similarity --hardware CFG-B --out report",
       "REQUIREMENTS_URL",
     ),
+    ("ED --hardware CFG-B --since '2026-03-01 02:00:00+0200' --out report", "REQUIREMENTS_URL"),
     ("ED --hardware CFG-B --since 1970-01-01T00:00:00Z --out report", "REQUIREMENTS_URL"),
     ("ED --hardware CFG-B --since 2026-03-01 --out report", "--since"),
     ("ED --hardware CFG-B --since 2026-03-01T00:00:00 --out report", "--since"),

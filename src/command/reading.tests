@@ -16,7 +16,7 @@ with Peers = brake_unit()
 
 // ## Whole lists
 
-test "each of the four lists is read to its last page" {
+test "each list is read to its last page" {
   for i in 3..9 {
     Peers.requirements.insert(0, requirement("R{i}", procedures: ["P{i}"]))
     Peers.approvals.insert(0, Approval { ..approval(2, 3), id: "AP-{i}", requirement: "R{i}" })
@@ -29,6 +29,15 @@ test "each of the four lists is read to its last page" {
     stdout = "Edition ED-7 on CFG-B: 7 of 9 satisfied, 2 gaps, 1 unlinked test.\n"
     expect run_command(command) == CommandResult { exit_code: 1, stdout }
     expect saved("gaps") == ["TOP: child", "R2 & co/x: failed"]
+
+    // Only the last statement credits R1's pass to other hardware.
+    Peers.similarities = [
+      statement("S1"),
+      statement("S2"),
+      samples.similarity("S3", "CFG-B", "CFG-C"),
+    ]
+    ended = run_command("ED-7 --hardware CFG-C --similarity --out credited")
+    expect ended.stdout.contains("1 of 9 satisfied (1 by similarity)")
   })
 }
 
@@ -71,18 +80,20 @@ test "a server that ignores the offset is asked twice, and not for ever" {
   })
 }
 
-test "each of the four lists stops at the page that repeats an id" {
-  (list, path, id) = each(
-    ("requirements", "/editions/ED-7/requirements", "R"),
-    ("approvals", "/editions/ED-7/approvals", "A1"),
-    ("procedures", "/procedures", "P"),
-    ("runs", "/runs", "T1"),
+test "each list stops at the page that repeats an id" {
+  (list, path, id, arguments) = each(
+    ("requirements", "/editions/ED-7/requirements", "R", command),
+    ("approvals", "/editions/ED-7/approvals", "A1", command),
+    ("similarities", "/editions/ED-7/similarities", "S1", with_credit),
+    ("procedures", "/procedures", "P", command),
+    ("runs", "/runs", "T1", command),
   )
   serve_one(2, [run_in(1, :passed), run_in(2, :passed)])
+  Peers.similarities = [statement()]
   Peers.endless_list = list
   with_servers(() => {
     from_here = checkpoint()
-    expect_refusal(command, 3, "\"{id}\" is listed twice")
+    expect_refusal(arguments, 3, "\"{id}\" is listed twice")
     expect from_here.outgoing_calls("GET {path}").size == 2
   })
 }

@@ -26,6 +26,14 @@ test "an earlier table of statements is never replaced" {
   })
 }
 
+test "a file that has the folder's name is never replaced" {
+  without_servers(() => {
+    write_file("report", "a file, not a folder\n")
+    expect_refusal("ED --hardware CFG-B --out report", 2, "exists")
+    expect read_file("report") == "a file, not a folder\n"
+  })
+}
+
 test "a folder that can't be made exits with 4" {
   with_servers(() => {
     expect_refusal("ED-7 --hardware CFG-B --out absent/report", 4, "can't save the report")
