@@ -67,7 +67,7 @@ A requirement is satisfied when all three of these hold:
 - Each procedure that it links is on the test server and has a pass that counts. That goes for a parent's own procedures too.
 - Each failure that applies to it has been **cleared**, whether or not its procedure is linked. That takes a later pass of the same procedure that counts, though it may be a dry run, against wording that's at least as new as the failure's. The pass has to be on the chosen hardware, or on credited hardware that looks like the failure's.
 
-A failure **applies** unless its record shows that it was about other hardware or other wording. NOTES.md has the exact rule, and the other fine points.
+A failure **applies** if it could bear on the hardware and the wording that are being certified. NOTES.md has the exact rule, and the other fine points.
 
 A failure also applies if its hardware looks like the chosen one. Two names **look alike** if they're equal once the case of A to Z is ignored, and spaces, underscores, hyphens and dashes (U+002D, U+2010 to U+2015, and U+2212) are left out. So a failure on `cfg-b` or `CFG B` is a failure on `CFG-B`. A pass needs the exact name: one on `cfg-b` is `wrong hardware`, and clears nothing.
 
