@@ -103,7 +103,7 @@ These jobs are only tested, and the proved rules all depend on them:
 - It has to decide which names of hardware look alike.
 - It has to write out the citations, the gaps, the unlinked tests and the summary, and save the tables as CSV and HTML. So which runs may be cited is proved, but that the files show those runs is only tested.
 
-### More about the statuses
+### Also proved of the statuses
 - A requirement that meets the three conditions is satisfied, unless its breakdown was found to go in a circle. Nothing on a circle is ever satisfied.
 - A requirement that failed on the chosen hardware, or a name that looks like it, against the edition's wording or an unrecorded one, is never satisfied without a later pass on the exact name against the edition's wording. If the failure was a dry run, that pass may be one too.
 - If a satisfied requirement cites a pass on credited hardware, each of its failures there against the edition's wording was followed by a pass, there or on the chosen hardware.
@@ -111,20 +111,20 @@ These jobs are only tested, and the proved rules all depend on them:
 - A row that's satisfied with `--since` is also satisfied without it.
 - If no run finished before TIME, `--since` changes no status, and each row cites passes of the same procedures that finished at the same instants. That it picks the same one of several tied passes is only tested.
 
-### More about the evidence
+### Also proved of the evidence
 - A row cites a pass for just those linked procedures that are on the test server, have a pass that counts, and have no failure left to clear.
 - Of the passes that it could cite, it takes the latest on the chosen hardware, or if there's none, the latest on credited hardware.
 - A pass against older wording is cited with an approval from that very wording to the edition's. A pass against the edition's wording is cited with none.
 - A pass on credited hardware is cited with the first statement that credits its exact name for that requirement. A pass on the chosen hardware is cited with none.
 
-### More about the gaps and the unlinked tests
+### Also proved of the gaps and the unlinked tests
 - One gap is proved for each requirement that isn't satisfied. That its other reasons are listed too, even a failure, is only tested.
 - The records bear out each gap, apart from a circle. For instance, a `wrong hardware` gap names a pass whose hardware is unrecorded, or neither chosen nor credited. Which rejected pass is named is only tested. So is that a circle's gap goes to all of its members, and to no others.
 - A `failed` gap names its procedure's latest applicable failure that hasn't been cleared, and the first statement that made it apply, if one did. If any later pass counts, it names the latest, with a true reason why that didn't clear the failure.
 - No gap names a dry run's pass. A gap names a dry run's failure only in the cases under "Leaving out dry runs".
 - The unlinked tests are exactly the procedures that no requirement links.
 
-### More about reading and saving
+### Also proved of reading and saving
 - Each list that's used has all the pages of one reading, in order, and nothing else. How long the command waits for a busy server, when it gives up, and that a rate limit doesn't change the report are only tested.
 - The report is made from all of the requirements and procedures that were read, and each requirement gets all of its approvals. With `--similarity` it gets just the statements that list it, in the server's order, and without it none are asked for.
 - Runs are judged with the `--hardware`, `--similarity` and `--since` that were read. The report's time is taken once all runs have been read, and the clock is trusted.
